@@ -1,0 +1,63 @@
+import ./sampling { expect_chance }
+
+const up: Vector = vec3(0.0, 0.0, 1.0)
+
+type Incidence = Int where 0 <= it < 90
+
+fn falling(degrees: F64) -> Vector {
+  vec3(degrees.to_radians().sin(), 0.0, -degrees.to_radians().cos())
+}
+
+test "glass reflects the shares that the textbooks give" {
+  (degrees, ratio, share) = each(
+    (0.0, 1.0 / 1.5, 0.04),
+    (60.0, 1.0 / 1.5, 0.0892),
+    (80.0, 1.0 / 1.5, 0.3877),
+    (40.0, 1.5, 0.2453),
+    (41.9, 1.5, 1.0),  // just past the critical angle
+    (70.0, 1.0, 0.0),
+  )
+  expect_chance(
+    share,
+    (edit rng) => meet_boundary(falling(degrees), up, ratio, edit rng) is :reflected(_),
+  )
+}
+
+test "a ray is mirrored, or bent by Snell's law" (degrees: Incidence, is_leaving: Bool, seed: u32) {
+  var rng = random.new(seed)
+  ray = falling(F64(degrees))
+  ratio = if is_leaving { 1.58 } else { 1.0 / 1.58 }
+  match meet_boundary(ray, up, ratio, edit rng) {
+    :reflected(out) => expect (out - vec3(ray.x, 0.0, -ray.z)).length() < 1e-12
+    :refracted(out) => {
+      expect out.x.is_near(ratio * ray.x, 1e-12) and out.y == 0.0 and out.z < 0.0
+      expect out.length().is_near(1.0, 1e-12)
+    }
+  }
+}
+
+test "a flash is equally bright in every direction" {
+  pole = each(up, -up, falling(90.0), vec3(0.0, -0.6, 0.8))
+  expect_chance(0.25, (edit rng) => any_direction(edit rng).dot(pole) > 0.5)
+}
+
+test "a matte surface sends three quarters of its light within 60 degrees of its normal" {
+  normal = each(up, falling(90.0))
+  expect_chance(0.75, (edit rng) => scatter(normal, edit rng).dot(normal) > 0.5)
+  expect_chance(1.0, (edit rng) => scatter(normal, edit rng).dot(normal) > 0.0)
+}
+
+test "facets have Gaussian slopes" {
+  // In two dimensions, 1/e of them are steeper than the root mean square.
+  expect_chance(0.3679, (edit rng) => {
+    wall = facet(-up, up, 0.2, edit rng)
+    wall.xy().length() / wall.z > 0.2
+  })
+}
+
+test "a ray only meets facets that face it" (degrees: Incidence, slope: u8, seed: u32) {
+  var rng = random.new(seed)
+  ray = falling(F64(degrees))
+  wall = facet(ray, up, F64(slope) / 255.0, edit rng)
+  expect wall.dot(ray) < 0.0 and wall.z > 0.0 and wall.length().is_near(1.0, 1e-12)
+}
