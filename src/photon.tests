@@ -1,0 +1,135 @@
+// Each detector here is simple enough that optics gives its answer as a formula.
+import ./detector { Plastic, Roughness }
+import ./geometry { Bar, Extent, Patch }
+import ./layout { Fraction, Layout, RefractiveIndex }
+import ./sampling { expect_chance }
+
+const cube = Bar { length_mm: 10, width_mm: 10, thickness_mm: 10 }
+const rod = Bar { length_mm: 100, width_mm: 10, thickness_mm: 10 }
+
+const clear = Plastic {
+  absorption_length_mm: 1_000_000_000_000,
+  refractive_index: 1.5,
+  decay_time_ns: 0,
+}
+
+// The share of a flash that meets one face within the critical angle, at an index of 1.5.
+const escape_cone = 0.127322
+
+fn smooth(covering: Covering, reflectivity: Fraction = 0.0) -> Finish {
+  Finish { roughness_deg: 0.0, covering, reflectivity }
+}
+
+// A square sensor in the corner of a face, which takes in all the light that meets it.
+fn window(face: Face, side: Extent = 10) -> Sensor {
+  span = Span { from: 0, to: side }
+  Sensor {
+    name: face.name,
+    patch: Patch { face, u: span, v: span },
+    efficiency: 1.0,
+    coupling_index: 1.5,
+  }
+}
+
+fn built(bar: Bar, finish: Finish, sensors: [Sensor], plastic: Plastic = clear) -> Tracer {
+  Tracer(Detector { layout: Layout(bar, sensors), plastic, finishes: [finish; 6] })
+}
+
+fn Tracer.expect_share(
+  self,
+  chance: F64,
+  is_counted: fn(Fate) -> Bool,
+  bounce_limit: Size = 10_000,
+) {
+  expect_chance(chance, (edit rng) => is_counted(@trace(5.0, 5.0, bounce_limit, edit rng)))
+}
+
+test "a bare block lets six cones of light out, and traps the rest until the bounce limit" {
+  tracer = built(cube, smooth(:nothing), [])
+  tracer.expect_share(6.0 * escape_cone, fate => fate is :lost(:escaped), bounce_limit: 60)
+  tracer.expect_share(1.0 - 6.0 * escape_cone, fate => fate is :at_bounce_limit, bounce_limit: 60)
+}
+
+test "a black sheet only absorbs what would have escaped, but black paint absorbs it all" {
+  (covering, share) = each((Covering.matte_sheet, 6.0 * escape_cone), (Covering.paint, 1.0))
+  tracer = built(cube, smooth(covering), [])
+  tracer.expect_share(share, fate => fate is :lost(:absorbed_by_wrap), bounce_limit: 60)
+}
+
+test "a bare rod guides to each end half of what doesn't leave by its four sides" {
+  tracer =
+    built(rod, smooth(:nothing), [window(:left), Sensor { ..window(:right), efficiency: 0.25 }])
+  guided = (1.0 - 4.0 * escape_cone) / 2.0
+  tracer.expect_share(0.25 * guided, fate => fate is :detected(1, _))
+  tracer.expect_share(0.75 * guided, fate => fate is :lost(:missed_by_sensor))
+}
+
+test "sensors with no grease only get the light in their escape cones" {
+  dry = [Face.left, Face.right].map(face => Sensor { ..window(face), coupling_index: 1.0 })
+  tracer = built(cube, smooth(:nothing), dry)
+  tracer.expect_share(2.0 * escape_cone, fate => fate is :detected(_, _), bounce_limit: 60)
+}
+
+test "between mirrors, the plastic absorbs by the length of the slanted path" {
+  // The far end is one absorption length away, so it gets half the exponential integral E2(1).
+  plastic = Plastic { ..clear, absorption_length_mm: 95 }
+  tracer = built(rod, smooth(:shiny_sheet, 1.0), [window(:left), window(:right)], plastic)
+  tracer.expect_share(0.148496 / 2.0, fate => fate is :detected(1, _))
+}
+
+test "between mirrors, no light beats the straight path, and half of it takes twice as long" {
+  straight_ns = 95.0 * 1.5 / 299.792458
+  (times_straight, share) = each((1.0, 0.0), (2.0, 0.25))
+  tracer = built(rod, smooth(:shiny_sheet, 1.0), [window(:left), window(:right)])
+  tracer.expect_share(
+    share,
+    fate => fate is :detected(1, time) and time < times_straight * straight_ns,
+    bounce_limit: 100,
+  )
+}
+
+test "1/e of the light comes later than the decay time" {
+  slow = Plastic { ..clear, decay_time_ns: 300 }
+  tracer = built(cube, smooth(:nothing), Face.all.map(face => window(face)), slow)
+  tracer.expect_share(0.3679, fate => fate is :detected(_, time) and time > 300.0)
+}
+
+test "a box that mixes its light shares it out as an integrating sphere does" {
+  // Each way out acts as a black area. The plastic's is 4 * volume / absorption length. Under a
+  // sheet, diffuse light leaves with the chance entry / 1.5^2, and may cross the gap many times.
+  entry = 0.9082
+  sheet_loss = entry / 2.25 * 0.02 / (1.0 - 0.98 * (1.0 - entry))
+  (finish, wall_loss) = each(
+    (smooth(:paint, 0.99), 0.01),
+    (smooth(:matte_sheet, 0.98), sheet_loss),
+    (Finish { roughness_deg: 12.0, covering: :shiny_sheet, reflectivity: 1.0 }, 0.0),
+  )
+
+  // The formula is for even light, so the flashes fill the box, and the sensor is in the middle of
+  // its face. In a corner it would darken the walls that light it.
+  middle = Span { from: 4, to: 6 }
+  sensor = Sensor { ..window(:top), patch: Patch { face: :top, u: middle, v: middle } }
+  tracer = built(cube, finish, [sensor], Plastic { ..clear, absorption_length_mm: 500 })
+  expect_chance(4.0 / (4.0 + 8.0 + 596.0 * wall_loss), (edit rng) => {
+    x = 10.0 * rng.float()
+    y = 10.0 * rng.float()
+    tracer.trace(x, y, 10_000, edit rng) is :detected(_, _)
+  })
+}
+
+test "raising the bounce limit only changes the fate of photons that had reached it" (
+  bar: Bar,
+  plastic: Plastic,
+  finishes: [Finish; 6],
+  face: Face,
+  limit: u8,
+  seed: u32,
+) {
+  sensor = window(face, min(bar.extent(face.u_axis), bar.extent(face.v_axis)))
+  tracer = Tracer(Detector { layout: Layout(bar, [sensor]), plastic, finishes })
+  (x, y) = (F64(bar.length_mm) / 2.0, F64(bar.width_mm) / 2.0)
+  var rng = random.new(seed), same_rng = random.new(seed)
+  fate = tracer.trace(x, y, limit, edit rng)
+  expect fate is :at_bounce_limit or fate == tracer.trace(x, y, 1000, edit same_rng)
+  if fate is :detected(_, time) { expect time.is_finite() and time >= 0.0 }
+}
