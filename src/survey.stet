@@ -1,0 +1,108 @@
+// Sets off flashes on a grid of positions that covers the bar, and tallies each one's photons.
+import parallel
+import random
+import ./detector { Detector }
+import ./geometry { Extent }
+import ./photon { Tracer }
+import ./tally { Tally }
+
+// These limits let an Int number every photon of a survey.
+pub type PhotonCount = Int where 1 <= it <= 1_000_000_000
+pub type Divisions = Int where 1 <= it <= 1000
+pub type BounceLimit = Int where 1 <= it <= 1_000_000_000
+
+pub data Plan {
+  photons: PhotonCount = 20_000,       // photons to follow from each position
+  along: Divisions = 20,               // positions along the bar's length
+  across: Divisions = 3,               // positions across its width
+  bounce_limit: BounceLimit = 10_000,  // give up on a photon after this many bounces
+  seed: Int = 1,                       // the same seed gives the same report
+}
+
+// One side of the bar, cut into equal steps.
+pub data Ruler { extent: Extent, steps: Divisions }
+
+pub fn Ruler.edge(self, step: Int) -> F64 { F64(@extent) * F64(step) / F64(@steps) }
+
+pub fn Ruler.middle(self, step: Int) -> F64 { (@edge(step) + @edge(step + 1)) / 2.0 }
+
+// The bar is cut into slices along its length, and each slice into cells across its width. A cell
+// is tested at its middle. Cells are numbered slice by slice.
+pub data Grid { along: Ruler, across: Ruler }
+
+pub fn Grid.position(self, cell: Int) -> (F64, F64) {
+  (@along.middle(cell / @across.steps), @across.middle(cell % @across.steps))
+}
+
+pub type Survey {
+  pub readonly grid: Grid,
+  pub readonly photons: PhotonCount,
+  pub readonly cells: List<Tally>,
+}
+  // No position is skipped, and none of its photons is dropped or counted twice.
+  claim @cells.size == @grid.along.steps * @grid.across.steps
+  claim every cell in @cells { cell.launched == @photons }
+
+pub fn run(detector: Detector, plan: Plan) -> Survey {
+  claim result.photons == plan.photons and result.cells.size == plan.along * plan.across
+
+  bar = detector.layout.bar
+  grid = Grid {
+    along: Ruler { extent: bar.length_mm, steps: plan.along },
+    across: Ruler { extent: bar.width_mm, steps: plan.across },
+  }
+
+  cells = parallel.filled_by(plan.along * plan.across, cell => flash(detector, plan, grid, cell))
+  Survey { grid, photons: plan.photons, cells }
+}
+
+// This mustn't depend on the number of cores, or sums of floats would differ between machines.
+const batch_count = 16
+
+fn batch_start(photons: PhotonCount, batch: Int) -> Int { photons * batch / batch_count }
+
+fn flash(detector: Detector, plan: Plan, grid: Grid, cell: Int) -> Tally {
+  claim result.launched == plan.photons
+
+  batches = parallel.filled_by(batch_count, batch => run_batch(detector, plan, grid, cell, batch))
+  var total = Tally(detector.layout.sensors.size)
+  for done, batch in batches {
+    invariant total.launched == batch_start(plan.photons, done)
+
+    total.merge(batch)
+  }
+
+  total
+}
+
+fn run_batch(detector: Detector, plan: Plan, grid: Grid, cell: Int, batch: Int) -> Tally {
+  claim result.launched == batch_start(plan.photons, batch + 1) - batch_start(plan.photons, batch)
+
+  tracer = Tracer(detector)
+  (x, y) = grid.position(cell)
+  var tally = Tally(detector.layout.sensors.size)
+  for number in batch_start(plan.photons, batch)..batch_start(plan.photons, batch + 1) {
+    // With a stream for each photon, designs that are compared start from the same photons.
+    var rng = random.stream(plan.seed, cell * plan.photons + number)
+    tally.record(tracer.trace(x, y, plan.bounce_limit, edit rng))
+  }
+
+  tally
+}
+
+fn combined(tallies: [Tally]) -> Tally {
+  require not tallies.is_empty()
+  claim result.launched == tallies.sum(tally => tally.launched)
+
+  var total = Tally(tallies[0].by_sensor.size)
+  for tally in tallies { total.merge(tally) }
+  total
+}
+
+pub fn Survey.total(self) -> Tally { combined(@cells) }
+
+pub fn Survey.slice(self, slice: Int) -> [Tally] {
+  @cells[slice * @grid.across.steps..(slice + 1) * @grid.across.steps]
+}
+
+pub fn Survey.slice_total(self, slice: Int) -> Tally { combined(@slice(slice)) }

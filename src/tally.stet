@@ -1,0 +1,55 @@
+// Counts photons by their fates.
+import ./arrivals { Arrivals }
+import ./photon { Fate, Loss }
+
+pub type Tally {
+  pub readonly launched: Size = 0,
+  pub readonly by_sensor: List<Arrivals>,
+  pub readonly at_bounce_limit: Size = 0,
+  losses: [Size; 4] = [0; 4],  // in the order of Loss.all
+}
+  // Every photon is counted under exactly one fate.
+  claim @launched == @by_sensor.sum(sensor => sensor.count) + @losses.sum() + @at_bounce_limit
+
+pub fn Tally.new(sensor_count: Size) -> Tally {
+  claim result.launched == 0
+
+  Tally { by_sensor: List.filled(sensor_count, Arrivals()) }
+}
+
+pub fn Tally.detected(self) -> Size { @by_sensor.sum(sensor => sensor.count) }
+
+pub fn Tally.lost(self, loss: Loss) -> Size { @losses[Int(loss)] }
+
+pub fn Tally.record(edit self, fate: Fate) {
+  claim @launched == old @launched + 1
+
+  // The photon is counted under its own fate, so one at the bounce limit is neither signal nor
+  // loss.
+  claim @detected() == (old self).detected() + Int(fate is :detected(_, _))
+  claim every loss: Loss {
+    @lost(loss) == (old self).lost(loss) + Int(fate == :lost(loss))
+  }
+
+  claim @at_bounce_limit == old @at_bounce_limit + Int(fate is :at_bounce_limit)
+
+  @launched += 1
+  match fate {
+    :detected(sensor, time_ns) => @by_sensor[sensor].add(time_ns)
+    :lost(loss) => @losses[Int(loss)] += 1
+    :at_bounce_limit => @at_bounce_limit += 1
+  }
+}
+
+pub fn Tally.merge(edit self, other: Tally) {
+  require other.by_sensor.size == @by_sensor.size
+  claim @launched == old @launched + other.launched
+  claim @detected() == (old self).detected() + other.detected()
+  claim every loss: Loss { @lost(loss) == (old self).lost(loss) + other.lost(loss) }
+  claim @at_bounce_limit == old @at_bounce_limit + other.at_bounce_limit
+
+  @launched += other.launched
+  for at, sensor in other.by_sensor { @by_sensor[at].merge(sensor) }
+  for at, count in other.losses { @losses[at] += count }
+  @at_bounce_limit += other.at_bounce_limit
+}
