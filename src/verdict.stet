@@ -1,0 +1,39 @@
+// Judges a design by the photons that were detected from each tested position.
+import ./detection { Target }
+import ./survey { PhotonCount }
+
+pub type Verdict {
+  pub readonly is_dim: List<Bool>,  // for each position, whether it misses the target
+  pub readonly dimmest: Size,
+  pub readonly passes: Bool,
+}
+
+pub fn judge(detected: [Size], photons: PhotonCount, target: Target) -> Verdict {
+  require not detected.is_empty()
+  claim result.is_dim.size == detected.size and result.dimmest < detected.size
+  claim every count in detected { detected[result.dimmest] <= count }
+  claim every at, count in detected {
+    result.is_dim[at] == not target.is_met(target.signal(count, photons))
+  }
+
+  claim result.passes == every at in 0..detected.size { not result.is_dim[at] }
+
+  // A design passes only if its dimmest position meets the target.
+  claim if result.passes {
+    target.percent_detected_at(target.signal(detected[result.dimmest], photons))
+      >= target.detected_percent
+  }
+
+  // However lax the target, a bar with a blind spot never passes.
+  claim if detected.has(0) { not result.passes }
+
+  is_dim = detected.map(count => not target.is_met(target.signal(count, photons)))
+  dimmest = detected.find_min_by(count => count) else panic("there's at least one position")
+  Verdict { is_dim, dimmest, passes: not is_dim.has(true) }
+}
+
+// Whether a count is within two standard errors of the one that would just meet the target.
+pub fn is_close_call(detected: Size, photons: PhotonCount, target: Target) -> Bool {
+  needed = target.needed_signal() / target.signal(1, photons)
+  (F64(detected) - needed).abs() < 2.0 * max(needed, F64(detected)).sqrt()
+}
