@@ -1,0 +1,125 @@
+// Reads a builder's design from JSON, and refuses one that couldn't be built.
+import json { Json }
+import vectors { Axis }
+import ./detection { Target }
+import ./detector { Detector, Finish, Plastic, Roughness, Surface, Wrap }
+import ./geometry { Bar, Face, Millimeters, Patch, Span }
+import ./layout { Fraction, Layout, Misplaced, RefractiveIndex, Sensor }
+
+pub data Design { detector: Detector, target: Target }
+
+pub data Refusal { reason: Text }
+
+data DesignFile is Json {
+  bar: Bar,
+  plastic: Plastic,
+  finish: FinishEntry,
+  faces: Map<Text, FinishEntry> = Map(),
+  sensors: SensorEntries,
+  target: Target,
+}
+
+data FinishEntry {
+  surface: Surface,
+  wrap: Wrap,
+  roughness_deg: Roughness?,
+  reflectivity: Fraction?,
+} where wrap is not :bare or reflectivity is none, "a bare face has no reflectivity"
+
+data SensorEntry {
+  name: Name,
+  face: Face,
+  x_mm: Edges?,
+  y_mm: Edges?,
+  z_mm: Edges?,
+  efficiency: Fraction,
+  coupling_index: RefractiveIndex = 1.465,  // silicone grease
+}
+
+type SensorEntries = List<SensorEntry> where not it.is_empty(), "must list at least one sensor"
+type Name = Text where not it.is_blank(), "can't be blank"
+type Edges = [Millimeters; 2] where it[0] < it[1], "must be [from, to], with from below to"
+
+pub fn read(source: Str) -> Design {
+  file = json.decode_strict<DesignFile>(source) catch e { fail unreadable(e) }
+  var names = Set<Text>()
+  for entry in file.sensors {
+    if names.has(entry.name) {
+      fail Refusal { reason: "two sensors are named \"{entry.name}\"" }
+    }
+
+    names.add(entry.name)
+  }
+
+  sensors = file.sensors.map(entry => entry.sensor(file.bar))
+  layout = Layout(file.bar, sensors) catch e { fail misplaced(e, file.bar) }
+  detector = Detector { layout, plastic: file.plastic, finishes: file.finishes() }
+  Design { detector, target: file.target }
+}
+
+fn DesignFile.finishes(self) -> [Finish; 6] {
+  var finishes = [@finish.resolved(); 6]
+  for name, entry in @faces {
+    face = Face.from_name(name) else {
+      choices = Face.all.map(each_face => each_face.name).join(", ")
+      fail Refusal { reason: "\"{name}\" isn't one of the faces: {choices}" }
+    }
+
+    finishes[Int(face)] = entry.resolved()
+  }
+
+  finishes
+}
+
+fn FinishEntry.resolved(self) -> Finish {
+  Finish {
+    roughness_deg: @roughness_deg else @surface.roughness_deg,
+    covering: @wrap.covering,
+    reflectivity: @reflectivity else @wrap.reflectivity,
+  }
+}
+
+fn SensorEntry.sensor(self, bar: Bar) -> Sensor {
+  edges = [@x_mm, @y_mm, @z_mm]
+  if edges[@face.axis] is not none {
+    fail Refusal {
+      reason: "sensor \"{@name}\" can't have {axis_name(@face.axis)}_mm on {describe(@face, bar)}",
+    }
+  }
+
+  u = span(edges[@face.u_axis] else [0, bar.extent(@face.u_axis)])
+  v = span(edges[@face.v_axis] else [0, bar.extent(@face.v_axis)])
+  patch = Patch { face: @face, u, v }
+  Sensor { name: @name, patch, efficiency: @efficiency, coupling_index: @coupling_index }
+}
+
+fn span(edges: [Millimeters; 2]) -> Span { Span { from: edges[0], to: edges[1] } }
+
+fn unreadable(error: json.Error) -> Refusal {
+  subject = if error.path.is_empty() { "the design" } else { "{error.path}:" }
+  Refusal { reason: "{subject} {error.reason}" }
+}
+
+fn misplaced(problem: Misplaced, bar: Bar) -> Refusal {
+  reason = match problem {
+    :overhang(name, face) => "sensor \"{name}\" overhangs {describe(face, bar)}"
+    :overlap(first, second, face) =>
+      "sensors \"{first}\" and \"{second}\" overlap on the {face.name} face"
+  }
+
+  Refusal { reason }
+}
+
+fn describe(face: Face, bar: Bar) -> Text {
+  ranges = [face.u_axis, face.v_axis].map(axis => {
+    "{axis_name(axis)} is 0 to {bar.extent(axis).text().without_trailing_zeros()} mm"
+  })
+
+  "the {face.name} face, where {ranges.join(" and ")}"
+}
+
+table axis_name(axis: Axis) -> Str {
+  0 => "x"
+  1 => "y"
+  2 => "z"
+}
