@@ -1,4 +1,5 @@
 // Sets off flashes on a grid of positions that covers the bar, and tallies each one's photons.
+import cli
 import parallel
 import random
 import ./detector { Detector }
@@ -18,6 +19,8 @@ pub data Plan {
   bounce_limit: BounceLimit = 10_000,  // give up on a photon after this many bounces
   seed: Int = 1,                       // the same seed gives the same report
 }
+
+pub Plan is cli.Cli
 
 // One side of the bar, cut into equal steps.
 pub data Ruler { extent: Extent, steps: Divisions }

@@ -1,0 +1,113 @@
+// Writes a study out for the builder.
+import unicode { Align }
+import ./photon { Loss }
+import ./study { Study }
+import ./tally { Tally }
+
+const graph_width = 30
+
+pub fn full(study: Study) -> Text {
+  [heading(study), light(study), fates(study), conclusion(study)].join("\n")
+}
+
+fn heading(study: Study) -> Text {
+  bar = study.design.detector.layout.bar
+  plan = study.plan
+  size = [bar.length_mm, bar.width_mm, bar.thickness_mm].map(extent => millimeters(F64(extent)))
+  "A {size.join(" x ")} mm bar, tested at {plan.along} x {plan.across} positions"
+    + " with {plan.photons.with_noun("photon", "photons")} each (seed {plan.seed})\n"
+}
+
+fn light(study: Study) -> Text {
+  grid = study.survey.grid
+  totals = List.filled_by(grid.along.steps, slice => study.survey.slice_total(slice))
+  brightest = totals.map(total => total.detected()).max() else panic("a grid has a slice")
+  places = List.filled_by(grid.across.steps, step => "y={millimeters(grid.across.middle(step))} ")
+  var rows: List<List<Text>> = [["x mm", "collected"] + places]
+  for slice, total in totals {
+    reached = total.detected() + total.lost(:missed_by_sensor)
+    var row: List<Text> = [millimeters(grid.along.middle(slice)), share(reached, total)]
+    for step, cell in study.survey.slice(slice) {
+      mark = if study.verdict.is_dim[slice * grid.across.steps + step] { "*" } else { " " }
+      row.push("{study.signal(cell).to_fixed(1)}{mark}")
+    }
+
+    if brightest > 0 {
+      row.push("#".repeat((graph_width * total.detected()).ceil_div(brightest)))
+    }
+
+    rows.push(row)
+  }
+
+  section(
+    "Light along the bar: the share that enters a sensor, and photoelectrons per event (* is dim)",
+    unicode.format_table(rows, List.filled(2 + places.size, Align.right)),
+  )
+}
+
+table describe(loss: Loss) -> Str {
+  :missed_by_sensor    => "entered a sensor undetected"
+  :absorbed_in_plastic => "absorbed in the plastic"
+  :absorbed_by_wrap    => "absorbed by the wrap"
+  :escaped             => "escaped"
+}
+
+fn fates(study: Study) -> Text {
+  total = study.survey.total()
+  var rows: List<List<Text>> = [fate_row("detected", total.detected(), total)]
+  for loss in Loss.all { rows.push(fate_row(describe(loss), total.lost(loss), total)) }
+  rows.push(
+    fate_row("reached the bounce limit of {study.plan.bounce_limit}", total.at_bounce_limit, total)
+  )
+  rows.push(fate_row("all photons", total.launched, total))
+  section("Fates", unicode.format_table(rows, [:left, :right, :right]))
+}
+
+fn fate_row(name: Str, count: Size, total: Tally) -> List<Text> {
+  [name, "{count}", share(count, total)]
+}
+
+fn conclusion(study: Study) -> Text {
+  target = study.design.target
+  (x, y) = study.survey.grid.position(study.verdict.dimmest)
+  dimmest = study.dimmest()
+  section(
+    outcome(study),
+    "The target is to detect {target.detected_percent}% of events at a threshold of"
+      + " {target.threshold_photoelectrons}, which takes {target.needed_signal().to_fixed(1)} photoelectrons on average.\n"
+      + "The dimmest position, x={millimeters(x)} y={millimeters(y)} mm,"
+      + " gives {study.signal(dimmest).to_fixed(1)} and detects {events_detected(study, dimmest)}.\n",
+  )
+}
+
+fn outcome(study: Study) -> Str {
+  if study.verdict.passes { "PASS" } else { "FAIL" }
+}
+
+fn events_detected(study: Study, cell: Tally) -> Text {
+  percent_beside(study.percent_detected(cell), study.design.target.detected_percent)
+}
+
+// Shows more than two places if rounding would put the number on the wrong side of the target.
+fn percent_beside(percent: F64, target: F64) -> Text {
+  for places in 2..=12 {
+    rounded = percent.round_to(places)
+    if (rounded >= target) == (percent >= target) { return "{rounded.to_fixed(places)}%" }
+  }
+
+  "{percent}%"
+}
+
+expect percent_beside(98.9996, 99.0) == "98.9996%"
+expect percent_beside(99.9941, 99.994) == "99.994%"
+expect percent_beside(99.5, 99.0) == "99.50%"
+
+fn share(count: Int, total: Tally) -> Text {
+  "{(100.0 * F64(count) / F64(total.launched)).to_fixed(2)}%"
+}
+
+fn millimeters(length: F64) -> Text { length.to_fixed(3).without_trailing_zeros() }
+
+fn section(title: Str, body: Str) -> Text {
+  "{title}\n" + body.lines().map(line => "  {line.trim_end()}\n").join("")
+}
