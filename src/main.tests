@@ -105,3 +105,35 @@ test "a report that can't be written exits with 3" with scenarios {
     expect process.wait_for_exit(1m) == 3
   })
 }
+
+// The first, mean and spread of a row of arrival times.
+fn times(row: Str) -> List<F64> { row.words().list()[3..].filter_map(word => word.to_float()) }
+
+test "in a small cube, the arrival times are those of the plastic's decay" with scenarios {
+  with_tool(() => {
+    output = run_command("report ideal --along 1 --across 1 --photons 60000").stdout
+    for face in Face.all {
+      row = section(output, "Arrival times at sensor \"{face.name}\"")[1]
+      [first, mean, spread] = times(row) else panic("a row has three times")
+      expect first < 0.05 and mean.is_near(2.13, 0.1) and spread.is_near(2.1, 0.12)
+    }
+  })
+}
+
+test "light from farther along the bar arrives later" with scenarios {
+  with_tool(() => {
+    write_file("guide", leaky.replace("ground", "cast"))
+    output = run_command("report guide --along 2 --photons 2000").stdout
+    [_, near, far] = section(output, "Arrival times") else panic("there are two slices")
+
+    // Light crosses 150 mm of plastic in 0.79 ns, and 450 mm in 2.37 ns.
+    expect 0.79 <= times(near)[0] < 2.37 <= times(far)[0]
+  })
+}
+
+test "a sensor that sees nothing has no times" with scenarios {
+  with_tool(() => {
+    output = run_command("report blind --along 1 --photons 100").stdout
+    expect section(output, "Arrival times")[1] == "5 0.0 0 - - -"
+  })
+}

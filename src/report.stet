@@ -1,4 +1,5 @@
 // Writes a study out for the builder.
+import printf
 import unicode { Align }
 import ./photon { Loss }
 import ./study { Study }
@@ -7,7 +8,13 @@ import ./tally { Tally }
 const graph_width = 30
 
 pub fn full(study: Study) -> Text {
-  [heading(study), light(study), fates(study), conclusion(study)].join("\n")
+  var sections: List<Text> = [heading(study), light(study)]
+  for sensor in 0..study.design.detector.layout.sensors.size {
+    sections.push(timing(study, sensor))
+  }
+
+  sections += [fates(study), conclusion(study)]
+  sections.join("\n")
 }
 
 fn heading(study: Study) -> Text {
@@ -43,6 +50,25 @@ fn light(study: Study) -> Text {
     "Light along the bar: the share that enters a sensor, and photoelectrons per event (* is dim)",
     unicode.format_table(rows, List.filled(2 + places.size, Align.right)),
   )
+}
+
+fn timing(study: Study, sensor: Size) -> Text {
+  along = study.survey.grid.along
+  var rows: List<List<Text>> = [["x mm", "photoelectrons", "sample", "first", "mean", "spread"]]
+  for slice in 0..along.steps {
+    total = study.survey.slice_total(slice)
+    arrivals = total.by_sensor[sensor]
+    signal = study.design.target.signal(arrivals.count, total.launched)
+    times: List<Text> = match arrivals.timing() {
+      some(known) => [known.first, known.mean, known.spread].map(time => time.to_fixed(2))
+      none => ["-", "-", "-"]
+    }
+
+    rows.push([millimeters(along.middle(slice)), signal.to_fixed(1), "{arrivals.count}"] + times)
+  }
+
+  name = printf.replace_control_chars(study.design.detector.layout.sensors[sensor].name)
+  section("Arrival times at sensor \"{name}\", in ns", unicode.format_table(rows, [Align.right; 6]))
 }
 
 table describe(loss: Loss) -> Str {
