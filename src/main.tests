@@ -17,7 +17,7 @@ fn ideal() -> Text {
   template.replace("SENSORS", Face.all.map(face => sensor.replace("FACE", face.name)).join(","))
 }
 
-// A bare, ground bar, which loses its light within a few widths of the sensor.
+// A bare, ground bar, which is only bright enough within about 200 mm of its sensor.
 const leaky = `
   {
     "bar": {"length_mm": 600, "width_mm": 20, "thickness_mm": 20},
@@ -25,7 +25,7 @@ const leaky = `
     "finish": {"surface": "ground", "wrap": "bare"},
     "faces": {"bottom": {"surface": "ground", "wrap": "black_paper"}},
     "sensors": [{"name": "tube", "face": "left", "efficiency": 0.25}],
-    "target": {"photons_per_event": 2000, "threshold_photoelectrons": 5, "detected_percent": 99}
+    "target": {"photons_per_event": 2000, "threshold_photoelectrons": 20, "detected_percent": 99}
   }
   `
 
@@ -135,5 +135,29 @@ test "a sensor that sees nothing has no times" with scenarios {
   with_tool(() => {
     output = run_command("report blind --along 1 --photons 100").stdout
     expect section(output, "Arrival times")[1] == "5 0.0 0 - - -"
+  })
+}
+
+test "a bar that's bright by its sensor fails for its dim far end" with scenarios {
+  with_tool(() => {
+    ran = run_command("report leaky --along 3 --across 2 --photons 10000")
+    expect ran.exit_code == 1
+    expect section(ran.stdout, "Light")[1..].map(row => row.count("*")) == [0, 2, 2]
+    [_, region] = section(ran.stdout, "Dim regions") else panic("there's one region")
+    expect region.starts_with("200 to 600 0 to 20 ")
+    [_, dimmest] = section(ran.stdout, "FAIL") else panic("there's no warning")
+    expect dimmest.starts_with("The dimmest position, x=500 ")
+    [signal, percent] = region.words().list()[6..] else panic("a region has two figures")
+    expect dimmest.ends_with("gives {signal} and detects {percent}.")
+    expect section(run_command("report ideal --photons 1").stdout, "Dim regions") == ["none"]
+  })
+}
+
+test "a verdict that a longer run could change comes with a warning" with scenarios {
+  with_tool(() => {
+    few = run_command("report ideal --photons 1")
+    expect section(few.stdout, "PASS")[2].ends_with("Raise --photons to be sure.")
+    stopped = run_command("report leaky --along 2 --photons 2000 --bounce-limit 1")
+    expect section(stopped.stdout, "FAIL")[2].ends_with("Raise --bounce-limit.")
   })
 }

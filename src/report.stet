@@ -2,7 +2,9 @@
 import printf
 import unicode { Align }
 import ./photon { Loss }
-import ./study { Study }
+import ./regions { Run }
+import ./study { Doubt, Study }
+import ./survey { Ruler }
 import ./tally { Tally }
 
 const graph_width = 30
@@ -13,7 +15,7 @@ pub fn full(study: Study) -> Text {
     sections.push(timing(study, sensor))
   }
 
-  sections += [fates(study), conclusion(study)]
+  sections += [fates(study), dim_regions(study), conclusion(study)]
   sections.join("\n")
 }
 
@@ -93,6 +95,37 @@ fn fate_row(name: Str, count: Size, total: Tally) -> List<Text> {
   [name, "{count}", share(count, total)]
 }
 
+fn dim_regions(study: Study) -> Text {
+  title = "Dim regions, where too many events would be missed"
+  grid = study.survey.grid
+  found = regions.find(study.verdict.is_dim, grid.across.steps)
+  if found.is_empty() { return section(title, "none") }
+
+  var rows: List<List<Text>> = [["x mm", "y mm", "fewest photoelectrons", "events detected"]]
+  for region in found {
+    cell = region.cells(grid.across.steps).min_by(at => study.survey.cells[at].detected())
+      else panic("a region has a cell")
+    dimmest = study.survey.cells[cell]
+    rows.push([
+      stretch(region.along, grid.along),
+      stretch(region.across, grid.across),
+      study.signal(dimmest).to_fixed(1),
+      events_detected(study, dimmest),
+    ])
+  }
+
+  section(title, unicode.format_table(rows, [:left, :left, :right, :right]))
+}
+
+fn stretch(run: Run, ruler: Ruler) -> Text {
+  "{millimeters(ruler.edge(run.from))} to {millimeters(ruler.edge(run.to))}"
+}
+
+table warning(doubt: Doubt) -> Str {
+  :close_call   => "This is within sampling error of the target. Raise --photons to be sure."
+  :bounce_limit => "The photons at the bounce limit could make up the shortfall. Raise --bounce-limit."
+}
+
 fn conclusion(study: Study) -> Text {
   target = study.design.target
   (x, y) = study.survey.grid.position(study.verdict.dimmest)
@@ -102,7 +135,8 @@ fn conclusion(study: Study) -> Text {
     "The target is to detect {target.detected_percent}% of events at a threshold of"
       + " {target.threshold_photoelectrons}, which takes {target.needed_signal().to_fixed(1)} photoelectrons on average.\n"
       + "The dimmest position, x={millimeters(x)} y={millimeters(y)} mm,"
-      + " gives {study.signal(dimmest).to_fixed(1)} and detects {events_detected(study, dimmest)}.\n",
+      + " gives {study.signal(dimmest).to_fixed(1)} and detects {events_detected(study, dimmest)}.\n"
+      + study.doubts().map(warning).join("\n"),
   )
 }
 

@@ -36,3 +36,20 @@ pub fn Study.percent_detected(self, cell: Tally) -> F64 {
 }
 
 pub fn Study.dimmest(self) -> read Tally { @survey.cells[@verdict.dimmest] }
+
+// A reason that a longer run might reach the other verdict.
+pub type Doubt = close_call | bounce_limit
+
+pub fn Study.doubts(self) -> List<Doubt> {
+  var doubts = List<Doubt>()
+  if verdict.is_close_call(@dimmest().detected(), @plan.photons, @design.target) {
+    doubts.push(:close_call)
+  }
+
+  at_best = @survey.cells.map(cell => Size(cell.detected() + cell.at_bounce_limit))
+  if not @verdict.passes and verdict.judge(at_best, @plan.photons, @design.target).passes {
+    doubts.push(:bounce_limit)
+  }
+
+  doubts
+}
