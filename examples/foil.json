@@ -6,5 +6,5 @@
   "sensors": [
     {"name": "near", "face": "left", "y_mm": [27, 33], "z_mm": [2, 8], "efficiency": 0.4}
   ],
-  "target": {"photons_per_event": 20000, "threshold_photoelectrons": 20, "detected_percent": 99}
+  "target": {"photons_per_event": 20000, "threshold_photoelectrons": 40, "detected_percent": 99}
 }

@@ -9,7 +9,10 @@ import ./survey { Plan }
 
 // Follows light through a wrapped scintillator bar, and says whether a design meets its target.
 type Command =
-  | report(design: cli.File, Plan)  // report on one design
+  | report(design: cli.File, Plan)   // report on one design
+  | compare(designs: Designs, Plan)  // rank several designs
+
+type Designs = List<cli.File> where it.size > 0
 
 Command is cli.Cli
 
@@ -30,6 +33,17 @@ fn run(command: Command) -> (Text, Bool) {
     :report(file, plan) => {
       study = Study.run(load(file), plan)
       (report.full(study), study.verdict.passes)
+    }
+    :compare(files, plan) => {
+      // All are read first, so that a mistake in the last is found without a wait.
+      designs = files.map(load)
+      candidates = List.filled_by(files.size, at => report.Candidate {
+        name: "{files[at]}",
+        study: Study.run(designs[at], plan),
+      })
+
+      passes = candidates.all(candidate => candidate.study.verdict.passes)
+      (report.comparison(candidates, plan), passes)
     }
   }
 }

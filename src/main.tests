@@ -161,3 +161,35 @@ test "a verdict that a longer run could change comes with a warning" with scenar
     expect section(stopped.stdout, "FAIL")[2].ends_with("Raise --bounce-limit.")
   })
 }
+
+test "a comparison puts passing designs first, and then the brighter ones" with scenarios {
+  with_tool(() => {
+    ran = run_command("compare blind leaky ideal --along 2 --across 1 --photons 5000")
+    [_, first, second, third] = section(ran.stdout, "Designs") else panic("there are three rows")
+    expect ran.exit_code == 1
+    expect first.starts_with("ideal PASS 100.00% 3.0 3.0 95.02% 2.")
+    expect second.starts_with("leaky FAIL ")
+    expect third == "blind FAIL 100.00% 0.0 0.0 0.00% - 0"
+  })
+}
+
+test "a comparison keeps each design's warnings, and its photons at the bounce limit"
+    with scenarios {
+  with_tool(() => {
+    options = "--along 2 --photons 2000 --bounce-limit 1"
+    fates = section(run_command("report leaky {options}").stdout, "Fates")
+    rows = section(run_command("compare leaky {options}").stdout, "Designs")
+    expect rows[1].words().last() == fates[5].words().get(6)
+    expect rows[2].starts_with("leaky: The photons at the bounce limit")
+  })
+}
+
+test "a comparison passes if every design does, and is refused if any is" with scenarios {
+  with_tool(() => {
+    expect run_command("compare ideal ideal --photons 1").exit_code == 0
+    for arguments in ["compare", "compare ideal crowded"] {
+      ran = run_command(arguments)
+      expect ran.exit_code == 2 and ran.stdout == ""
+    }
+  })
+}

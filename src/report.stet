@@ -1,10 +1,10 @@
-// Writes a study out for the builder.
+// Writes studies out for the builder: one in full, or several side by side.
 import printf
 import unicode { Align }
 import ./photon { Loss }
 import ./regions { Run }
 import ./study { Doubt, Study }
-import ./survey { Ruler }
+import ./survey { Plan, Ruler }
 import ./tally { Tally }
 
 const graph_width = 30
@@ -19,12 +19,61 @@ pub fn full(study: Study) -> Text {
   sections.join("\n")
 }
 
+pub data Candidate { name: Text, study: Study }
+
+// Designs that pass come first, and then those whose dimmest position is brighter.
+pub fn comparison(candidates: [Candidate], plan: Plan) -> Text {
+  ranked = candidates.sorted_by(candidate => {
+    study = candidate.study
+    (not study.verdict.passes, -study.signal(study.dimmest()))
+  })
+
+  var rows: List<List<Text>> = [
+    [
+      "design", "verdict", "collected", "mean", "dimmest", "events detected", "spread ns",
+      "at bounce limit",
+    ],
+  ]
+  var warnings = ""
+  for candidate in ranked {
+    rows.push(candidate.row())
+    for doubt in candidate.study.doubts() {
+      warnings += "{printf.replace_control_chars(candidate.name)}: {warning(doubt)}\n"
+    }
+  }
+
+  alignments: List<Align> = [:left, :left] + List.filled(6, Align.right)
+  section("Designs {coverage(plan)}", unicode.format_table(rows, alignments) + warnings)
+}
+
+fn Candidate.row(self) -> List<Text> {
+  total = @study.survey.total()
+  widest = total.by_sensor.filter_map(sensor => sensor.timing()).max_by(times => times.spread)
+  [
+    @name,
+    outcome(@study),
+    collected(total),
+    @study.signal(total).to_fixed(1),
+    @study.signal(@study.dimmest()).to_fixed(1),
+    events_detected(@study, @study.dimmest()),
+    widest?.spread.to_fixed(2) else "-",
+    "{total.at_bounce_limit}",
+  ]
+}
+
 fn heading(study: Study) -> Text {
   bar = study.design.detector.layout.bar
-  plan = study.plan
   size = [bar.length_mm, bar.width_mm, bar.thickness_mm].map(extent => millimeters(F64(extent)))
-  "A {size.join(" x ")} mm bar, tested at {plan.along} x {plan.across} positions"
-    + " with {plan.photons.with_noun("photon", "photons")} each (seed {plan.seed})\n"
+  "A {size.join(" x ")} mm bar, {coverage(study.plan)}\n"
+}
+
+fn coverage(plan: Plan) -> Text {
+  photons = plan.photons.with_noun("photon", "photons")
+  "tested at {plan.along} x {plan.across} positions with {photons} each (seed {plan.seed})"
+}
+
+fn collected(total: Tally) -> Text {
+  share(total.detected() + total.lost(:missed_by_sensor), total)
 }
 
 fn light(study: Study) -> Text {
@@ -34,8 +83,7 @@ fn light(study: Study) -> Text {
   places = List.filled_by(grid.across.steps, step => "y={millimeters(grid.across.middle(step))} ")
   var rows: List<List<Text>> = [["x mm", "collected"] + places]
   for slice, total in totals {
-    reached = total.detected() + total.lost(:missed_by_sensor)
-    var row: List<Text> = [millimeters(grid.along.middle(slice)), share(reached, total)]
+    var row: List<Text> = [millimeters(grid.along.middle(slice)), collected(total)]
     for step, cell in study.survey.slice(slice) {
       mark = if study.verdict.is_dim[slice * grid.across.steps + step] { "*" } else { " " }
       row.push("{study.signal(cell).to_fixed(1)}{mark}")
