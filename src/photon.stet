@@ -1,5 +1,4 @@
 // Follows one photon from face to face, until it meets its fate.
-import arrays
 import random { Rng }
 import vectors { vec3 }
 import ./detector { Covering, Detector, Finish }
@@ -35,7 +34,7 @@ fn Wall.new(face: Face, finish: Finish) -> Wall {
 // A detector, with the numbers that every bounce needs worked out once.
 pub type Tracer {
   size: [F64; 3],
-  walls: [Wall; 6],
+  walls: List<Wall>,  // in the order of Face.all
   sensors: List<Sensor>,
   refractive_index: F64,
   absorption_length: F64,
@@ -46,7 +45,7 @@ pub fn Tracer.new(detector: Detector) -> Tracer {
   bar = detector.layout.bar
   Tracer {
     size: [F64(bar.length_mm), F64(bar.width_mm), F64(bar.thickness_mm)],
-    walls: arrays.map(Face.all, face => Wall(face, detector.finishes[Int(face)])),
+    walls: Face.all.map(face => Wall(face, detector.finishes[Int(face)])),
     sensors: detector.layout.sensors,
     refractive_index: detector.plastic.refractive_index,
     absorption_length: F64(detector.plastic.absorption_length_mm),
