@@ -30,7 +30,7 @@ pub fn comparison(candidates: [Candidate], plan: Plan) -> Text {
 
   var rows: List<List<Text>> = [
     [
-      "design", "verdict", "collected", "mean", "dimmest", "events detected", "spread ns",
+      "design", "verdict", "collected", "mean p.e.", "dimmest p.e.", "events detected", "spread ns",
       "at bounce limit",
     ],
   ]
