@@ -52,8 +52,8 @@ The model has one wavelength, and no polarization, scattering inside the plastic
 ## What's proved, and what's tested
 
 Proved:
-- Every position gets the photons that were asked for, and each is counted under exactly one fate. One that reaches the bounce limit is counted apart, and never as signal or as a loss.
-- A set of patches is refused exactly when two of them share a point of a face, or one has a point off its face. Reading the patches from the file is only tested.
+- Every position gets the photons that were asked for, and each is counted under exactly one fate. One that reaches the bounce limit is counted apart, and never as signal or as a loss. That the tracer gives a photon the right fate is only tested.
+- A set of patches is refused exactly when two of them share a point of a face, or one has a point off its face. Reading the patches from the file, and which dimensions each face has, are only tested.
 - A design passes exactly when every tested position meets the target, so the dimmest must. One with a position where nothing was detected never passes. The formula that turns a position's count into a chance of detection is only tested, against published Poisson limits.
 
 Only tested:
