@@ -1,3 +1,5 @@
+import ./detector { Covering }
+
 const sample = `
   {
     "bar": {"length_mm": 500, "width_mm": 50, "thickness_mm": 12.7},
@@ -20,12 +22,60 @@ test "what a design leaves out is filled in" {
     Patch { face: :left, u: span([0, 25]), v: span([0, 12.7]) },
     Patch { face: :left, u: span([25, 31]), v: span([2, 8]) },
   ]
+  expect detector.layout.sensors.map(sensor => sensor.coupling_index) == [1.465, 1.465]
+}
+
+test "what a design gives is kept" {
+  source = sample
+    .replace("2000}", `2000, "refractive_index": 1.49, "decay_time_ns": 0.7}`)
+    .replace("0.4}", `0.4, "coupling_index": 1}`)
+  Design { detector, target } = read(source)
+  expect detector.layout.bar == Bar { length_mm: 500, width_mm: 50, thickness_mm: 12.7 }
+  expect detector.plastic
+    == Plastic { absorption_length_mm: 2000, refractive_index: 1.49, decay_time_ns: 0.7 }
+  expect detector.layout.sensors.map(each_one => (each_one.efficiency, each_one.coupling_index))
+    == [(0.25, 1.465), (0.4, 1.0)]
+  expect target
+    == Target { photons_per_event: 20_000, threshold_photoelectrons: 10, detected_percent: 99.0 }
+}
+
+fn preset(surface: Str, wrap: Str) -> Finish {
+  read(sample.replace("polished", surface).replace("foil", wrap)).detector.finishes[0]
+}
+
+test "each surface is as rough as README.md says" {
+  listed = [("cast", 0.2), ("polished", 1.3), ("sanded", 6.0), ("ground", 12.0)]
+  expect listed.size == Surface.all.size
+  for (surface, degrees) in listed { expect preset(surface, "foil").roughness_deg == degrees }
+}
+
+test "each wrap acts and reflects as README.md says" {
+  listed: List<(Str, Covering, Fraction)> = [
+    ("bare", :nothing, 0.0),
+    ("foil", :shiny_sheet, 0.85),
+    ("mirror_film", :shiny_sheet, 0.98),
+    ("black_paper", :matte_sheet, 0.05),
+    ("white_paper", :matte_sheet, 0.9),
+    ("ptfe", :matte_sheet, 0.98),
+    ("black_paint", :paint, 0.02),
+    ("white_paint", :paint, 0.95),
+  ]
+  expect listed.size == Wrap.all.size
+  for (wrap, covering, reflectivity) in listed {
+    expect preset("cast", wrap) == Finish { roughness_deg: 0.2, covering, reflectivity }
+  }
 }
 
 test "a face may have a finish of its own" {
   foil = Finish { roughness_deg: 1.3, covering: :shiny_sheet, reflectivity: 0.85 }
   own = Finish { roughness_deg: 3.0, covering: :matte_sheet, reflectivity: 0.5 }
   expect read(sample).detector.finishes == [foil, own, foil, foil, foil, foil]
+}
+
+test "a face's own finish goes to that face alone" {
+  face = each(Face.all)
+  finishes = read(sample.replace("right", face.name)).detector.finishes
+  expect Face.all.filter(other => finishes[Int(other)].covering is :matte_sheet) == [face]
 }
 
 fn refusal(original: Str, replacement: Str) -> Text {
@@ -61,4 +111,52 @@ test "a refusal names the value that's wrong" {
   expect refusal("right", "rear").starts_with(`"rear" isn't one of the faces`)
   expect refusal("reflectivity", "reflectance").starts_with("faces.right.reflectance:")
   expect refusal(`"finish":`, `"finish"`).contains("syntax error at line 4")
+}
+
+test "a value is accepted up to its limit, and refused past it" {
+  (original, template, accepted, refused) = each(
+    (`"roughness_deg": 3`, `"roughness_deg": #`, ["0", "45"], ["-0.001", "45.001"]),
+    ("0.5", "#", ["0", "1"], ["-0.001", "1.001"]),
+    ("0.4", `0.4, "coupling_index": #`, ["1", "10"], ["0.999", "10.001"]),
+    ("2000}", `2000, "refractive_index": #}`, ["1", "10"], ["0.999", "10.001"]),
+    ("2000}", `2000, "decay_time_ns": #}`, ["0", "1000"], ["-0.001", "-1"]),
+    ("20000", "#", ["1", "1000000000"], ["0", "1000000001"]),
+    (": 10,", ": #,", ["1", "1000000000"], ["0", "1000000001"]),
+  )
+  for value in accepted {
+    expect refusal(original, template.replace("#", value)) == "accepted"
+  }
+
+  for value in refused {
+    expect refusal(original, template.replace("#", value)) != "accepted"
+  }
+}
+
+test "a design needs a sensor, and each sensor a name" {
+  sensors = sample.lines().filter(line => line.contains("efficiency")).join("\n")
+  expect refusal(sensors, "") == "sensors: must list at least one sensor"
+  expect refusal(`"b"`, `" "`) == "sensors[1].name: can't be blank"
+}
+
+test "a face can't be given two finishes" {
+  second = `"faces": {"right": {"surface": "cast", "wrap": "bare"}, `
+  expect refusal(`"faces": {`, second) != "accepted"
+}
+
+test "on every face, a sensor's edges are read along the axes that they name" {
+  (face, first, second, width, height) = each(
+    (Face.left, "y", "z", "50", "12.7"),
+    (Face.right, "y", "z", "50", "12.7"),
+    (Face.front, "x", "z", "500", "12.7"),
+    (Face.back, "x", "z", "500", "12.7"),
+    (Face.bottom, "x", "y", "500", "50"),
+    (Face.top, "x", "y", "500", "50"),
+  )
+  place = `"face": "left", "y_mm": [25, 31], "z_mm": [2, 8]`
+  moved = "\"face\": \"{face.name}\", \"{first}_mm\": [25, 31], \"{second}_mm\": [2, 8]"
+  expect read(sample.replace(place, moved)).detector.layout.sensors[1].patch
+    == Patch { face, u: span([25, 31]), v: span([2, 8]) }
+  expect refusal(place, moved.replace("31", "501"))
+    == "sensor \"b\" overhangs the {face.name} face,"
+      + " where {first} is 0 to {width} mm and {second} is 0 to {height} mm"
 }
