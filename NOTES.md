@@ -16,7 +16,7 @@
 - The bar is cut into equal cells, and each is tested at its middle, so the very edges aren't tested. A dim region is a rectangle of whole cells.
 - A particle crosses the bar's thickness, so its photons start at every depth. Their number follows a Poisson distribution, with no spread in the energy that particles deposit.
 - Patches may touch. A design needs at least one sensor, and sensors' names must differ. An unknown field is refused.
-- A bounce is one meeting with a face, from inside or from the air gap. A photon that's still going after the last one allowed has reached the limit.
+- A bounce is one meeting with a face, from inside or from the air gap. On a rough face, each wall of a groove that the photon meets is one. A photon that's still going after the last one allowed has reached the limit.
 - "Collected" light has entered a sensor, and "detected" light has also made a photoelectron.
 - Times count from the particle's passing, and include the plastic's decay. A spread is the standard deviation of single detected photons, and needs a sample of two. A comparison shows the spread over the whole bar, at the sensor where it's widest.
 - A comparison holds each design to its own target. It lists those that pass first, and then goes by the signal at the dimmest position. If any design is refused, none is run.

@@ -10,9 +10,9 @@ Follows seeded photons through a polished and wrapped plastic bar, and reports t
 
     Designs tested at 20 x 3 positions with 20,000 photons each (seed 1)
       design                   verdict  collected  mean p.e.  dimmest p.e.  events detected  spread ns  at bounce limit
-      examples/two-ended.json  PASS         3.20%      255.8         214.0          100.00%       7.48                0
-      examples/foil.json       PASS         1.73%      138.7         110.0          100.00%       8.26                0
-      examples/ground.json     FAIL         1.43%      114.0          24.0            0.17%       6.15                0
+      examples/two-ended.json  PASS         3.23%      254.4         212.0          100.00%       7.37                0
+      examples/foil.json       PASS         1.75%      139.2         107.0          100.00%       8.25                0
+      examples/ground.json     FAIL         1.34%      107.1          14.0            0.00%       5.80                0
       examples/painted.json    FAIL         0.31%       23.8           0.0            0.00%       2.56                0
 
 Both take `--photons` (for each position), `--along` and `--across` (the grid of positions), `--bounce-limit` and `--seed`. The exit code is 0 if every design passes, 1 if any fails, 2 if a design or an option is refused, and 3 if the output couldn't be written.
@@ -47,6 +47,8 @@ Both take `--photons` (for each position), `--along` and `--across` (the grid of
 | `black_paper`, `white_paper`, `ptfe` | 0.05, 0.9, 0.98 | Matte, beyond a thin air gap |
 | `black_paint`, `white_paint` | 0.02, 0.95 | Matte, with no gap and so no total internal reflection |
 
+A rough surface is modeled as tiny V-shaped grooves, and a photon is followed from wall to wall of each. `roughness_deg` can be from 0 to 45, and makes no difference under paint or a sensor.
+
 The model has one wavelength, and no polarization, scattering inside the plastic, or sensor noise. It hasn't been calibrated against a real bar.
 
 ## What's proved, and what's tested
@@ -58,6 +60,7 @@ Proved:
 
 Only tested:
 - The optics, against textbook results: Fresnel's reflectances, escape cones, a light guide and an integrating sphere.
+- Rough surfaces. From 0 to 45 degrees, they leave even light even. At 12, 30 and 45 degrees, a box matches an integrating sphere to within 4%, which is the test's sampling error. A smoother box between mirrors doesn't mix its light enough for that formula to apply.
 - Where the positions are, and the statistics of arrival times.
 - That the dim regions cover every dim position and no other.
 - That a seed repeats its report, and that the printed report, the ranking and the exit code match the results.

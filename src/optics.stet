@@ -32,16 +32,57 @@ pub fn reflect(direction: Vector, normal: Vector) -> Vector {
   direction - normal * (2.0 * direction.dot(normal))
 }
 
-// Draws the normal of the tiny facet that a ray meets on a rough surface. The surface is made of
-// V-shaped grooves with Gaussian slopes. The ray meets each wall of a groove in proportion to the
-// area that it sees, so it never meets one that faces away.
-pub fn facet(direction: Vector, normal: Vector, rms_slope: F64, edit rng: Rng) -> Vector {
-  slope_squared = exponential(rms_slope * rms_slope, edit rng)
-  wall = around(normal, 1.0 / (1.0 + slope_squared).sqrt(), edit rng)
-  other_wall = -reflect(wall, normal)
-  seen = max(-direction.dot(wall), 0.0)
-  other_seen = max(-direction.dot(other_wall), 0.0)
-  if rng.float() * (seen + other_seen) < seen { wall } else { other_wall }
+// A rough surface is made of tiny V-shaped grooves with Gaussian slopes. This is the point at which
+// a ray meets a wall of one. The ray has to be followed from wall to wall until it's out, or
+// grazing light would pass through the ridges, and travel too far along the bar.
+pub type Groove {
+  normal: Vector,  // of the whole surface, toward the side that the ray is on
+  uphill: Vector,  // along the surface, from the trough toward the wall that the ray meets
+  slope: F64,
+  height: F64,  // from 0 at the trough to 1 at the ridge
+}
+
+// Draws a groove, and a point in its mouth for the ray to enter by. So the ray meets each wall in
+// proportion to the area that it sees, and never one that faces away. `tangent` is any direction
+// along the surface, which is slow to work out for each bounce.
+pub fn Groove.enter(
+  direction: Vector,
+  normal: Vector,
+  tangent: Vector,
+  rms_slope: F64,
+  edit rng: Rng,
+) -> Groove {
+  slope = exponential(rms_slope * rms_slope, edit rng).sqrt()
+  turn = tau * rng.float()
+  uphill = tangent * turn.cos() + normal.cross(tangent) * turn.sin()
+
+  // These widths are as the ray sees them.
+  mouth = -2.0 * direction.dot(normal)
+  wall = mouth / 2.0 + slope * direction.dot(uphill)
+  from_ridge = mouth * rng.float()
+  if from_ridge < wall {
+    return Groove { normal, uphill, slope, height: 1.0 - from_ridge / wall }
+  }
+
+  Groove { normal, uphill: -uphill, slope, height: (from_ridge - wall) / (mouth - wall) }
+}
+
+// The normal of the wall that the ray meets.
+pub fn Groove.facet(self) -> Vector {
+  (@normal - @uphill * @slope) * (1.0 / (1.0 + @slope * @slope).sqrt())
+}
+
+// The same point from the other side of the wall, where each ridge is a trough.
+pub fn Groove.behind(self) -> Groove {
+  Groove { normal: -@normal, uphill: -@uphill, slope: @slope, height: 1.0 - @height }
+}
+
+// Where a ray that leaves this point meets the opposite wall, or none if it clears the ridge.
+pub fn Groove.opposite(self, direction: Vector) -> Groove? {
+  (rise, run) = (direction.dot(@normal), @slope * direction.dot(@uphill))
+  (leaving, nearing) = (rise - run, -rise - run)
+  if nearing <= 0.0 or @height * leaving >= nearing { return none }
+  Groove { ..self, uphill: -@uphill, height: @height * leaving / nearing }
 }
 
 pub type Crossing = reflected(Vector) | refracted(Vector)

@@ -1,6 +1,7 @@
 import ./sampling { expect_chance }
 
 const up: Vector = vec3(0.0, 0.0, 1.0)
+const level: Vector = vec3(1.0, 0.0, 0.0)
 
 type Incidence = Int where 0 <= it < 90
 
@@ -50,14 +51,34 @@ test "a matte surface sends three quarters of its light within 60 degrees of its
 test "facets have Gaussian slopes" {
   // In two dimensions, 1/e of them are steeper than the root mean square.
   expect_chance(0.3679, (edit rng) => {
-    wall = facet(-up, up, 0.2, edit rng)
+    wall = Groove.enter(-up, up, level, 0.2, edit rng).facet()
     wall.xy().length() / wall.z > 0.2
+  })
+}
+
+test "grooves run in every direction alike" {
+  toward = each(level, vec3(0.0, 1.0, 0.0), vec3(-0.6, 0.8, 0.0))
+  expect_chance(1.0 / 3.0, (edit rng) => {
+    Groove.enter(-up, up, level, 0.2, edit rng).uphill.dot(toward) > 0.5
   })
 }
 
 test "a ray only meets facets that face it" (degrees: Incidence, slope: u8, seed: u32) {
   var rng = random.new(seed)
   ray = falling(F64(degrees))
-  wall = facet(ray, up, F64(slope) / 255.0, edit rng)
+  wall = Groove.enter(ray, up, level, F64(slope) / 255.0, edit rng).facet()
   expect wall.dot(ray) < 0.0 and wall.z > 0.0 and wall.length().is_near(1.0, 1e-12)
+}
+
+test "a right-angled groove sends a ray back by way of both its walls" {
+  first = Groove { normal: up, uphill: level, slope: 1.0, height: 0.25 }
+  across = reflect(-up, first.facet())
+  second = first.opposite(across) else panic("a level ray meets the opposite wall")
+  back = reflect(across, second.facet())
+  expect second.height.is_near(0.25, 1e-12) and (back - up).length() < 1e-12
+  expect second.opposite(back) is none
+
+  // The opposite ridge is 1.25 away and 0.75 up.
+  expect first.opposite(vec3(-1.25, 0.0, 0.74) / 1.458) is not none
+  expect first.opposite(vec3(-1.25, 0.0, 0.76) / 1.458) is none
 }

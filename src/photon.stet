@@ -4,7 +4,7 @@ import vectors { vec3 }
 import ./detector { Covering, Detector, Finish }
 import ./geometry { Face, Span }
 import ./layout { Sensor }
-import ./optics { Vector }
+import ./optics { Groove, Vector }
 
 const light_speed_mm_per_ns = 299.792458
 
@@ -18,13 +18,15 @@ pub type Loss =
 pub type Fate = detected(sensor: Size, time_ns: F64) | lost(Loss) | at_bounce_limit
 
 // A face as a photon meets it.
-type Wall { inward: Vector, rms_slope: F64, covering: Covering, reflectivity: F64 }
+type Wall { inward: Vector, tangent: Vector, rms_slope: F64, covering: Covering, reflectivity: F64 }
 
 fn Wall.new(face: Face, finish: Finish) -> Wall {
-  var inward = [0.0; 3]
+  var inward = [0.0; 3], tangent = [0.0; 3]
   inward[face.axis] = if face.is_far { -1.0 } else { 1.0 }
+  tangent[face.u_axis] = 1.0
   Wall {
     inward: vec3(inward[0], inward[1], inward[2]),
+    tangent: vec3(tangent[0], tangent[1], tangent[2]),
     rms_slope: finish.roughness_deg.to_radians().tan(),
     covering: finish.covering,
     reflectivity: finish.reflectivity,
@@ -59,11 +61,12 @@ type Photon {
   emitted_ns: F64,
   range: F64,  // how far it can go before the plastic absorbs it
   traveled: F64 = 0.0,
-  outside: Face? = none,  // the face whose air gap it's in
+  outside: Face? = none,           // the face whose air gap it's in
+  groove: (Face, Groove)? = none,  // the wall that it meets next, if it's still in a groove
 }
 
 // Follows one photon from a particle that crosses the bar's thickness at (x, y). A bounce is one
-// meeting with a face, from inside or from the air gap.
+// meeting with a face, from inside or from the air gap, or with another wall of its grooves.
 pub fn Tracer.trace(self, x: F64, y: F64, bounce_limit: Size, edit rng: Rng) -> Fate {
   claim terminates
 
@@ -81,6 +84,10 @@ pub fn Tracer.trace(self, x: F64, y: F64, bounce_limit: Size, edit rng: Rng) -> 
 
 // Returns none if the photon goes on, as the `meet_` functions do.
 fn Tracer.bounce(self, edit photon: Photon, edit rng: Rng) -> Fate? {
+  if photon.groove is some((face, groove)) {
+    return @meet_groove(edit photon, face, groove, edit rng)
+  }
+
   if photon.outside is some(face) { return @meet_surface(edit photon, face, edit rng) }
 
   face = @fly(edit photon)
@@ -144,24 +151,38 @@ fn Tracer.meet_sensor(self, edit photon: Photon, index: Size, edit rng: Rng) -> 
   :detected(index, photon.emitted_ns + photon.traveled * @refractive_index / light_speed_mm_per_ns)
 }
 
-// The boundary between plastic and air. A facet may leave the photon still heading for this face,
-// and then it meets the face again at its next bounce.
+// The boundary between plastic and air.
 fn Tracer.meet_surface(self, edit photon: Photon, face: Face, edit rng: Rng) -> Fate? {
   wall = @walls[Int(face)]
+  normal = if photon.outside is none { wall.inward } else { -wall.inward }
+  groove = Groove.enter(photon.direction, normal, wall.tangent, wall.rms_slope, edit rng)
+  @meet_groove(edit photon, face, groove, edit rng)
+}
+
+fn Tracer.meet_groove(
+  self,
+  edit photon: Photon,
+  face: Face,
+  groove: Groove,
+  edit rng: Rng,
+) -> Fate? {
   was_inside = photon.outside is none
-  normal = if was_inside { wall.inward } else { -wall.inward }
   ratio = if was_inside { @refractive_index } else { 1.0 / @refractive_index }
-  facet = optics.facet(photon.direction, normal, wall.rms_slope, edit rng)
-  match optics.meet_boundary(photon.direction, facet, ratio, edit rng) {
-    :reflected(direction) => photon.direction = direction
+  next = match optics.meet_boundary(photon.direction, groove.facet(), ratio, edit rng) {
+    :reflected(direction) => {
+      photon.direction = direction
+      groove.opposite(direction)
+    }
     :refracted(direction) => {
       photon.direction = direction
       photon.outside = if was_inside { face } else { none }
+      groove.behind().opposite(direction)
     }
   }
 
-  is_leaving = photon.outside is not none and photon.direction.dot(wall.inward) <= 0.0
-  if is_leaving { wall.meet_covering(edit photon, edit rng) } else { none }
+  photon.groove = next.map(point => (face, point))
+  is_leaving = photon.outside is not none and next is none
+  if is_leaving { @walls[Int(face)].meet_covering(edit photon, edit rng) } else { none }
 }
 
 fn Wall.meet_covering(self, edit photon: Photon, edit rng: Rng) -> Fate? {

@@ -103,6 +103,9 @@ test "a box that mixes its light shares it out as an integrating sphere does" {
     (smooth(:paint, 0.99), 0.01),
     (smooth(:matte_sheet, 0.98), sheet_loss),
     (Finish { roughness_deg: 12.0, covering: :shiny_sheet, reflectivity: 1.0 }, 0.0),
+    (Finish { roughness_deg: 30.0, covering: :shiny_sheet, reflectivity: 1.0 }, 0.0),
+    (Finish { roughness_deg: 45.0, covering: :shiny_sheet, reflectivity: 1.0 }, 0.0),
+    (Finish { roughness_deg: 45.0, covering: :matte_sheet, reflectivity: 1.0 }, 0.0),
   )
 
   // The formula is for even light, so the flashes fill the box, and the sensor is in the middle of
@@ -115,6 +118,39 @@ test "a box that mixes its light shares it out as an integrating sphere does" {
     y = 10.0 * rng.float()
     tracer.trace(x, y, 10_000, edit rng) is :detected(_, _)
   })
+}
+
+// Sends diffuse light at the bottom face from both sides, as bright as each is in equilibrium.
+// Returns whether a photon ends up in the plastic, and its cosine to the normal as it leaves.
+fn Tracer.meet_even_light(self, edit rng: Rng) -> (Bool, F64) {
+  inward = @walls[Int(Face.bottom)].inward
+  is_inside = rng.chance(share_inside)
+  var photon = Photon {
+    position: [5.0, 5.0, 0.0],
+    direction: optics.scatter(if is_inside { -inward } else { inward }, edit rng),
+    emitted_ns: 0.0,
+    range: 1.0,
+    outside: if is_inside { none } else { Face.bottom },
+  }
+
+  _ = @meet_surface(edit photon, :bottom, edit rng)
+  while photon.groove is not none { _ = @bounce(edit photon, edit rng) }
+  is_back_inside = photon.outside is none
+  (is_back_inside, photon.direction.dot(if is_back_inside { inward } else { -inward }))
+}
+
+// Light in equilibrium is brighter in the plastic by the square of its refractive index.
+const share_inside = 2.25 / 3.25
+
+test "however rough a surface is, it leaves even light even" {
+  roughness_deg: Roughness = each(0.0, 1.3, 6.0, 12.0, 30.0, 45.0)
+  tracer = built(cube, Finish { ..smooth(:nothing), roughness_deg }, [])
+  expect_chance(share_inside, (edit rng) => tracer.meet_even_light(edit rng).0)
+
+  // By Lambert's law, the share below any cosine is that cosine squared.
+  for cosine in [0.0, 0.1, 0.5] {
+    expect_chance(cosine * cosine, (edit rng) => tracer.meet_even_light(edit rng).1 < cosine)
+  }
 }
 
 test "raising the bounce limit only changes the fate of photons that had reached it" (
