@@ -1,5 +1,6 @@
 // A design, with its survey and the verdict on that survey.
 import ./design { Design }
+import ./detection { Target }
 import ./survey { Plan, Survey }
 import ./tally { Tally }
 import ./verdict { Verdict }
@@ -10,12 +11,34 @@ pub type Study {
   pub readonly survey: Survey,
   pub readonly verdict: Verdict,
 }
+  // The survey is the one that the plan asks for, and it spans the design's bar.
+  claim @survey.photons == @plan.photons
+  claim @survey.grid.along.steps == @plan.along and @survey.grid.across.steps == @plan.across
+  claim @survey.grid.along.extent == @design.detector.layout.bar.length_mm
+  claim @survey.grid.across.extent == @design.detector.layout.bar.width_mm
+
   // A design passes exactly when every position that was surveyed meets its target.
-  claim @verdict.passes == every cell in @survey.cells {
-    @design.target.is_met(@design.target.signal(cell.detected(), cell.launched))
+  claim @verdict.passes == every cell in @survey.cells { meets(@design.target, cell) }
+
+  // A position is marked as dim exactly when its own photons miss the target.
+  claim @verdict.is_dim.size == @survey.cells.size
+  claim every at, cell in @survey.cells { @verdict.is_dim[at] == not meets(@design.target, cell) }
+
+  // No position is dimmer than the one that's named, and none before it is as dim.
+  claim @verdict.dimmest < @survey.cells.size
+  claim every at, cell in @survey.cells {
+    @survey.cells[@verdict.dimmest].detected() + Int(at < @verdict.dimmest) <= cell.detected()
   }
 
-pub fn Study.run(design: Design, plan: Plan) -> Study {
+// Whether enough of the events at a position are detected.
+spec fn meets(target: Target, cell: Tally) -> Bool {
+  target.percent_detected_at(target.signal(cell.detected(), cell.launched))
+    >= target.detected_percent
+}
+
+pub fn Study.run(design: Design, plan: Plan) -> Study uses nothing {
+  claim identical(result.design, design) and result.plan == plan
+
   surveyed = survey.run(design.detector, plan)
   detected = surveyed.cells.map(cell => cell.detected())
   Study {
@@ -35,7 +58,11 @@ pub fn Study.percent_detected(self, cell: Tally) -> F64 {
   @design.target.percent_detected_at(@signal(cell))
 }
 
-pub fn Study.dimmest(self) -> read Tally { @survey.cells[@verdict.dimmest] }
+pub fn Study.dimmest(self) -> read Tally {
+  claim identical(result, @survey.cells[@verdict.dimmest])
+
+  @survey.cells[@verdict.dimmest]
+}
 
 // A reason that a longer run might reach the other verdict.
 pub type Doubt = close_call | bounce_limit

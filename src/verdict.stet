@@ -12,6 +12,7 @@ pub fn judge(detected: [Size], photons: PhotonCount, target: Target) -> Verdict 
   require not detected.is_empty()
   claim result.is_dim.size == detected.size and result.dimmest < detected.size
   claim every count in detected { detected[result.dimmest] <= count }
+  claim every count in detected[..result.dimmest] { detected[result.dimmest] < count }
   claim every at, count in detected {
     result.is_dim[at] == not target.is_met(target.signal(count, photons))
   }
