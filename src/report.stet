@@ -146,7 +146,7 @@ fn fate_row(name: Str, count: Size, total: Tally) -> List<Text> {
 fn dim_regions(study: Study) -> Text {
   title = "Dim regions, where too many events would be missed"
   grid = study.survey.grid
-  found = regions.find(study.verdict.is_dim, grid.across.steps)
+  found = study.dim_regions()
   if found.is_empty() { return section(title, "none") }
 
   var rows: List<List<Text>> = [["x mm", "y mm", "fewest photoelectrons", "events detected"]]

@@ -1,6 +1,7 @@
 // A design, with its survey and the verdict on that survey.
 import ./design { Design }
 import ./detection { Target }
+import ./regions { Region }
 import ./survey { Plan, Survey }
 import ./tally { Tally }
 import ./verdict { Verdict }
@@ -62,6 +63,25 @@ pub fn Study.dimmest(self) -> read Tally {
   claim identical(result, @survey.cells[@verdict.dimmest])
 
   @survey.cells[@verdict.dimmest]
+}
+
+pub fn Study.dim_regions(self) -> List<Region> {
+  claim every region in result {
+    region.along.fits(@plan.along) and region.across.fits(@plan.across)
+  }
+
+  // A position is in a dim region exactly when too many of its events would be missed.
+  claim every slice in 0..@plan.along {
+    every step in 0..@plan.across {
+      (any region in result { region.has(slice, step) })
+        == not meets(@design.target, @survey.cells[slice * @plan.across + step])
+    }
+  }
+
+  // A builder is never told that a design fails without being told where.
+  claim result.is_empty() == @verdict.passes
+
+  regions.find(@verdict.is_dim, @plan.along, @plan.across)
 }
 
 // A reason that a longer run might reach the other verdict.
