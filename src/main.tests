@@ -173,6 +173,46 @@ test "a comparison puts passing designs first, and then the brighter ones" with 
   })
 }
 
+fn ranking(designs: Str) -> List<Text> {
+  output = run_command("compare {designs} --along 3 --across 1 --photons 2000").stdout
+  rows = section(output, "Designs")[1..].filter(row => not row.contains(":"))
+  rows.map(row => row.words().list()[..2].join(" "))
+}
+
+test "a comparison goes by the dimmest position, and not by the mean" with scenarios {
+  with_tool(() => {
+    // This gives 40 photoelectrons everywhere, and `leaky` gives more on average.
+    even = ideal().replace(`event": 3`, `event": 40`).replace(`electrons": 1`, `electrons": 99`)
+    write_file("even", even)
+    write_file("leaky", leaky.replace(`event": 2000`, `event": 4000`))
+    output = run_command("compare leaky --along 3 --across 1 --photons 2000").stdout
+    [mean, dimmest] = section(output, "Designs")[1]
+        .words()
+        .list()[3..5]
+        .filter_map(word => word.to_float())
+      else panic("a row has two signals")
+    expect dimmest < 40.0 < mean
+    expect ranking(each("leaky even", "even leaky")) == ["even FAIL", "leaky FAIL"]
+  })
+}
+
+test "a design that meets its own target comes before a brighter one that doesn't" with scenarios {
+  with_tool(() => {
+    strict = ideal().replace(`event": 3`, `event": 5`).replace(`percent": 90`, `percent": 99.9`)
+    write_file("strict", strict)
+    write_file("bright", ideal().replace(`event": 3`, `event": 4`))
+    expect ranking("strict ideal bright") == ["bright PASS", "ideal PASS", "strict FAIL"]
+  })
+}
+
+test "designs that tie stay in the order that they were given" with scenarios {
+  with_tool(() => {
+    write_file("twin", ideal())
+    expect ranking("twin ideal") == ["twin PASS", "ideal PASS"]
+    expect ranking("ideal twin") == ["ideal PASS", "twin PASS"]
+  })
+}
+
 test "a comparison keeps each design's warnings, and its photons at the bounce limit"
     with scenarios {
   with_tool(() => {

@@ -22,12 +22,31 @@ pub fn full(study: Study) -> Text {
 pub data Candidate { name: Text, study: Study }
 
 // Designs that pass come first, and then those whose dimmest position is brighter.
-pub fn comparison(candidates: [Candidate], plan: Plan) -> Text {
-  ranked = candidates.sorted_by(candidate => {
-    study = candidate.study
-    (not study.verdict.passes, -study.signal(study.dimmest()))
-  })
+// With the same photons launched in each, signals can be compared without dividing, and so exactly.
+fn ranked(candidates: [Candidate], plan: Plan) -> List<Candidate> {
+  require candidates.all(candidate => candidate.study.plan == plan)
+  claim is_permutation(result, candidates)
+  claim every later in 0..result.size {
+    every earlier in 0..later { not is_better(result[later].study, result[earlier].study) }
+  }
 
+  candidates.sorted_by(candidate => {
+    study = candidate.study
+    (not study.verdict.passes, -study.design.target.photons_per_event * study.dimmest().detected())
+  })
+}
+
+spec fn is_better(one: Study, other: Study) -> Bool {
+  if one.verdict.passes != other.verdict.passes { return one.verdict.passes }
+  least_light(one) > least_light(other)
+}
+
+// The photoelectrons of an event at the dimmest position, times the photons launched from there.
+spec fn least_light(study: Study) -> Int {
+  study.design.target.photons_per_event * study.survey.cells[study.verdict.dimmest].detected()
+}
+
+pub fn comparison(candidates: [Candidate], plan: Plan) -> Text {
   var rows: List<List<Text>> = [
     [
       "design", "verdict", "collected", "mean p.e.", "dimmest p.e.", "events detected", "spread ns",
@@ -35,7 +54,7 @@ pub fn comparison(candidates: [Candidate], plan: Plan) -> Text {
     ],
   ]
   var warnings = ""
-  for candidate in ranked {
+  for candidate in ranked(candidates, plan) {
     rows.push(candidate.row())
     for doubt in candidate.study.doubts() {
       warnings += "{printf.replace_control_chars(candidate.name)}: {warning(doubt)}\n"
