@@ -1,6 +1,7 @@
 // These tests run the real main on a simulated machine.
 import server/scenarios { CommandResult, run_command, start_command, write_file }
 import ./geometry { Face }
+import ./printed { section }
 
 // A clear cube that's covered in perfect sensors, so that its report can be worked out by hand.
 fn ideal() -> Text {
@@ -37,12 +38,6 @@ fn with_tool(scene: fn()) {
     write_file("leaky", leaky)
     scene()
   })
-}
-
-// Finds the section whose title starts so, and returns its lines with single spaces.
-fn section(output: Str, title: Str) -> List<Text> {
-  found = output.split_text("\n\n").first_where(part => part.starts_with(title)) else return []
-  found.lines()[1..].map(line => line.words().list().join(" "))
 }
 
 test "a design that detects every photon passes" with scenarios {

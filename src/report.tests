@@ -1,0 +1,206 @@
+// These tests work out every printed figure again, from a plain list of each photon's fate.
+import math
+import random
+import ./design
+import ./photon { Fate, Tracer }
+import ./printed
+
+// Its sensors are unlike each other and off center, so that no two columns or tables agree. About a
+// quarter of its photons are detected, which is close to the target.
+const lopsided = `
+  {
+    "bar": {"length_mm": 120, "width_mm": 48, "thickness_mm": 10.5},
+    "plastic": {"absorption_length_mm": 500},
+    "finish": {"surface": "polished", "wrap": "foil"},
+    "faces": {"back": {"surface": "cast", "wrap": "bare"}},
+    "sensors": [
+      {"name": "end", "face": "left", "y_mm": [0, 30], "efficiency": 0.8},
+      {"name": "lid", "face": "top", "x_mm": [90, 120], "y_mm": [0, 24], "efficiency": 0.6}
+    ],
+    "target": {"photons_per_event": 10, "threshold_photoelectrons": 1, "detected_percent": 90}
+  }
+  `
+
+type Few = Int where 1 <= it <= 4
+type Dozens = Int where 1 <= it <= 40
+data SmallRun { photons: Dozens, along: Few, across: Few, seed: Int }
+
+fn SmallRun.plan(self) -> Plan {
+  Plan { photons: @photons, along: @along, across: @across, bounce_limit: 20, seed: @seed }
+}
+
+fn SmallRun.study(self) -> Study { Study.run(design.read(lopsided), @plan()) }
+
+fn SmallRun.lines(self, title: Str) -> List<Text> { printed.section(full(@study()), title) }
+
+data Flash { x: Int, y: Int, fates: List<Fate> }
+
+fn SmallRun.flashes(self) -> List<Flash> {
+  tracer = Tracer(design.read(lopsided).detector)
+  var flashes = List<Flash>()
+  for slice in 0..@along {
+    for lane in 0..@across {
+      (x, y) = ((120 * slice + 60) / @along, (48 * lane + 24) / @across)
+      fates = List.filled_by(@photons, number => {
+        var rng = random.stream(@seed, flashes.size * @photons + number)
+        tracer.trace(F64(x), F64(y), 20, edit rng)
+      })
+
+      flashes.push(Flash { x, y, fates })
+    }
+  }
+
+  flashes
+}
+
+fn all_fates(flashes: [Flash]) -> List<Fate> { flashes.flat_map(flash => flash.fates) }
+
+fn count_of(fates: [Fate], wanted: Fate) -> Int { fates.count(fate => fate == wanted) }
+
+fn hits(fates: [Fate]) -> Int { fates.count(fate => fate is :detected(_, _)) }
+
+fn signal(count: Int, fates: [Fate]) -> Text { (10.0 * F64(count) / F64(fates.size)).to_fixed(1) }
+
+fn percent(count: Int, fates: [Fate]) -> Text {
+  "{(100.0 * F64(count) / F64(fates.size)).to_fixed(2)}%"
+}
+
+fn entered(fates: [Fate]) -> Text {
+  percent(fates.count(fate => fate is :detected(_, _) | :lost(:missed_by_sensor)), fates)
+}
+
+// At a threshold of 1, an event is only missed if it makes no photoelectron at all.
+fn Flash.percent_seen(self) -> F64 {
+  100.0 * (1.0 - (-10.0 * F64(hits(@fates)) / F64(@fates.size)).exp())
+}
+
+fn Flash.is_dim(self) -> Bool { @percent_seen() < 90.0 }
+
+// Its photoelectrons, and the share of its events that are detected.
+fn Flash.figures(self) -> Text {
+  "{signal(hits(@fates), @fates)} {@percent_seen().to_fixed(2)}%"
+}
+
+fn darkest(flashes: [Flash]) -> Flash {
+  flashes.min_by(flash => (hits(flash.fates), flash.x, flash.y)) else panic("there's a flash")
+}
+
+fn times_at(sensor: Int, fates: [Fate]) -> List<F64> {
+  fates.filter_map(fate => if fate is :detected(at, time) and at == sensor { time } else { none })
+}
+
+fn mean(times: [F64]) -> F64 { math.sum(times) / F64(times.size) }
+
+fn spread(times: [F64]) -> F64? {
+  if times.size < 2 { return none }
+  middle = mean(times)
+  (math.sum_of(times, time => (time - middle).powi(2)) / F64(times.size - 1)).sqrt()
+}
+
+test "the light along the bar is each position's own" (run: SmallRun) {
+  flashes = run.flashes()
+  brightest = flashes.chunks(run.across).map(slice => hits(all_fates(slice))).max() else 0
+  places = flashes[..run.across].map(flash => "y={flash.y}")
+  var rows: List<Text> = ["x mm collected {places.join(" ")}"]
+  for slice in flashes.chunks(run.across) {
+    fates = all_fates(slice)
+    cells =
+      slice.map(flash => signal(hits(flash.fates), flash.fates) + "*".repeat(Int(flash.is_dim())))
+    graph = if brightest == 0 { "" } else { "#".repeat((30 * hits(fates)).ceil_div(brightest)) }
+    rows.push("{slice[0].x} {entered(fates)} {cells.join(" ")} {graph}".trim_end())
+  }
+
+  expect run.lines("Light") == rows
+}
+
+test "each sensor's table has only that sensor's photons" (run: SmallRun) {
+  for sensor, name in ["end", "lid"] {
+    var rows: List<Text> = ["x mm photoelectrons sample first mean spread"]
+    flashes = run.flashes()
+    for slice in flashes.chunks(run.across) {
+      fates = all_fates(slice)
+      times = times_at(sensor, fates).sorted()
+      figures = match spread(times) {
+        some(width) => "{times[0].to_fixed(2)} {mean(times).to_fixed(2)} {width.to_fixed(2)}"
+        none => "- - -"
+      }
+
+      rows.push("{slice[0].x} {signal(times.size, fates)} {times.size} {figures}")
+    }
+
+    expect run.lines("Arrival times at sensor \"{name}\"") == rows
+  }
+}
+
+test "each fate is printed under its own name" (run: SmallRun) {
+  fates = all_fates(run.flashes())
+  counts = [
+    ("detected", hits(fates)),
+    ("entered a sensor undetected", count_of(fates, :lost(:missed_by_sensor))),
+    ("absorbed in the plastic", count_of(fates, :lost(:absorbed_in_plastic))),
+    ("absorbed by the wrap", count_of(fates, :lost(:absorbed_by_wrap))),
+    ("escaped", count_of(fates, :lost(:escaped))),
+    ("reached the bounce limit of 20", count_of(fates, :at_bounce_limit)),
+    ("all photons", fates.size),
+  ]
+  expect run.lines("Fates")
+    == counts.map(((name, count)) => "{name} {count} {percent(count, fates)}")
+}
+
+test "each dim position is inside one printed region, which gives its own dimmest" (run: SmallRun) {
+  flashes = run.flashes()
+  lines = run.lines("Dim regions")
+  expect (lines == ["none"]) == not flashes.any(flash => flash.is_dim())
+
+  (half_slice, half_lane) = (60 / run.along, 24 / run.across)
+  var covered = List<(Int, Int)>()
+  for line in lines[1..] {
+    [left, right, front, back] =
+      line.words().filter_map(word => word.to_int()) else panic("a region has four edges")
+    inside = flashes.filter(flash => left < flash.x < right and front < flash.y < back)
+    (first, last) = (inside[0], inside[inside.size - 1])
+    expect line
+      == "{first.x - half_slice} to {last.x + half_slice}"
+        + " {first.y - half_lane} to {last.y + half_lane} {darkest(inside).figures()}"
+    covered += inside.map(flash => (flash.x, flash.y))
+  }
+
+  expect covered.sorted()
+    == flashes.filter(flash => flash.is_dim()).map(flash => (flash.x, flash.y))
+}
+
+test "the verdict names the dimmest position, and goes by it" (run: SmallRun) {
+  worst = darkest(run.flashes())
+  (verdict, other) = if worst.is_dim() { ("FAIL", "PASS") } else { ("PASS", "FAIL") }
+  expect run.lines(verdict)[1]
+    == "The dimmest position, x={worst.x} y={worst.y} mm,"
+      + " gives {worst.figures().replace(" ", " and detects ")}."
+  expect run.lines(other).is_empty()
+}
+
+test "a comparison's row sums up the whole bar" (run: SmallRun) {
+  flashes = run.flashes()
+  (fates, worst) = (all_fates(flashes), darkest(flashes))
+  widest = [0, 1].filter_map(sensor => spread(times_at(sensor, fates))).max()
+  verdict = if worst.is_dim() { "FAIL" } else { "PASS" }
+  output = comparison([Candidate { name: "bar", study: run.study() }], run.plan())
+  expect printed.section(output, "Designs")[..2] == [
+    "design verdict collected mean p.e. dimmest p.e. events detected spread ns at bounce limit",
+    "bar {verdict} {entered(fates)} {signal(hits(fates), fates)}"
+      + " {worst.figures()} {widest?.to_fixed(2) else "-"} {count_of(fates, :at_bounce_limit)}",
+  ]
+}
+
+test "a report begins with the bar and the run" {
+  run = SmallRun { photons: 7, along: 3, across: 2, seed: -5 }
+  expect full(run.study()).lines()[0]
+    == "A 120 x 48 x 10.5 mm bar, tested at 3 x 2 positions with 7 photons each (seed -5)"
+}
+
+test "a name can't forge a line of the output" {
+  plan = Plan { photons: 1, along: 1, across: 1 }
+  study = Study.run(design.read(lopsided.replace("lid", `lid\nPASS`)), plan)
+  output = full(study) + comparison([Candidate { name: "bar\nPASS", study }], plan)
+  expect not study.doubts().is_empty()
+  expect output.lines().count(line => line.trim().starts_with("PASS")) == Int(study.verdict.passes)
+}
