@@ -4,7 +4,7 @@ import parallel
 import random
 import ./detector { Detector }
 import ./geometry { Extent }
-import ./photon { Tracer }
+import ./photon { Loss, Tracer }
 import ./tally { Tally }
 
 // These limits let an Int number every photon of a survey.
@@ -93,16 +93,36 @@ fn run_batch(detector: Detector, plan: Plan, grid: Grid, cell: Int, batch: Int) 
   tally
 }
 
+// Each photon of the parts is in the total once, and under the same fate.
+spec fn is_total(total: Tally, parts: [Tally]) -> Bool {
+  total.launched == parts.sum(part => part.launched)
+    and detections(total) == parts.sum(part => detections(part))
+    and total.at_bounce_limit == parts.sum(part => part.at_bounce_limit)
+    and every loss: Loss { total.lost(loss) == parts.sum(part => part.lost(loss)) }
+}
+
+spec fn detections(tally: Tally) -> Int { tally.by_sensor.sum(sensor => sensor.count) }
+
 fn combined(tallies: [Tally]) -> Tally {
   require not tallies.is_empty()
-  claim result.launched == tallies.sum(tally => tally.launched)
+  claim is_total(result, tallies)
 
   var total = Tally(tallies[0].by_sensor.size)
-  for tally in tallies { total.merge(tally) }
+  for done, tally in tallies {
+    invariant is_total(total, tallies[..done])
+
+    total.merge(tally)
+  }
+
   total
 }
 
-pub fn Survey.total(self) -> Tally { combined(@cells) }
+pub fn Survey.total(self) -> Tally {
+  claim is_total(result, @cells)
+  claim result.launched == @photons * @cells.size
+
+  combined(@cells)
+}
 
 pub fn Survey.slice(self, slice: Int) -> [Tally] {
   @cells[slice * @grid.across.steps..(slice + 1) * @grid.across.steps]

@@ -1,7 +1,6 @@
 import ./detector { Finish, Plastic }
 import ./geometry { Bar, Face, Patch, Span }
 import ./layout { Layout, Sensor }
-import ./photon { Loss }
 
 type Few = Int where 1 <= it <= 3
 type Dozens = Int where 1 <= it <= 50

@@ -12,7 +12,7 @@ pub type Tally {
   claim @launched == @by_sensor.sum(sensor => sensor.count) + @losses.sum() + @at_bounce_limit
 
 pub fn Tally.new(sensor_count: Size) -> Tally {
-  claim result.launched == 0
+  claim result.launched == 0 and result.by_sensor.size == sensor_count
 
   Tally { by_sensor: List.filled(sensor_count, Arrivals()) }
 }
@@ -33,6 +33,13 @@ pub fn Tally.record(edit self, fate: Fate) {
 
   claim @at_bounce_limit == old @at_bounce_limit + Int(fate is :at_bounce_limit)
 
+  // Only the sensor that detected it counts it.
+  claim @by_sensor.size == old @by_sensor.size
+  claim every at, sensor in @by_sensor {
+    sensor.count
+      == (old self).by_sensor[at].count + Int(fate is :detected(index, _) and index == at)
+  }
+
   @launched += 1
   match fate {
     :detected(sensor, time_ns) => @by_sensor[sensor].add(time_ns)
@@ -47,6 +54,10 @@ pub fn Tally.merge(edit self, other: Tally) {
   claim @detected() == (old self).detected() + other.detected()
   claim every loss: Loss { @lost(loss) == (old self).lost(loss) + other.lost(loss) }
   claim @at_bounce_limit == old @at_bounce_limit + other.at_bounce_limit
+  claim @by_sensor.size == old @by_sensor.size
+  claim every at, sensor in @by_sensor {
+    sensor.count == (old self).by_sensor[at].count + other.by_sensor[at].count
+  }
 
   @launched += other.launched
   for at, sensor in other.by_sensor { @by_sensor[at].merge(sensor) }
