@@ -29,6 +29,10 @@ fn load(file: cli.File) -> Design {
 
 // Returns the output, and whether every design passed.
 fn run(command: Command) -> (Text, Bool) {
+  claim if succeeds {
+    result.1 == every Study.run(_, _) returned study { study.verdict.passes }
+  }
+
   match command {
     :report(file, plan) => {
       study = Study.run(load(file), plan)
@@ -49,6 +53,11 @@ fn run(command: Command) -> (Text, Bool) {
 }
 
 fn main() -> u8 {
+  // A script that goes by the exit code is never told that a failing design passed.
+  claim if result == 0 {
+    every Study.run(_, _) returned study { study.verdict.passes }
+  }
+
   command = cli.read<Command>("scintillator") catch e { return cli.report(e) }
   (output, passes) = run(command) catch e {
     return io.report(exit_refused, "scintillator: {system.unquoted_line(e.message)}")

@@ -93,6 +93,31 @@ test "a design or an option that can't be used exits with 2, and prints no repor
   })
 }
 
+test "an option past its limit is refused" with scenarios {
+  with_tool(() => {
+    for option in [
+      "--along 1001",
+      "--across 1001",
+      "--photons 1000000001",
+      "--bounce-limit 1000000001",
+    ] {
+      ran = run_command("report ideal {option}")
+      expect ran.exit_code == 2 and ran.stdout == ""
+    }
+  })
+}
+
+test "a patch that overhangs its face is refused" with scenarios {
+  with_tool(() => {
+    write_file("wide", leaky.replace(`"left",`, `"left", "y_mm": [0, 20.001],`))
+    expect run_command("report wide") == CommandResult {
+      exit_code: 2,
+      stderr: "scintillator: wide: sensor \"tube\" overhangs the left face,"
+        + " where y is 0 to 20 mm and z is 0 to 20 mm\n",
+    }
+  })
+}
+
 test "a report that can't be written exits with 3" with scenarios {
   with_tool(() => {
     process = start_command("report ideal --photons 1")
@@ -222,6 +247,7 @@ test "a comparison keeps each design's warnings, and its photons at the bounce l
 test "a comparison passes if every design does, and is refused if any is" with scenarios {
   with_tool(() => {
     expect run_command("compare ideal ideal --photons 1").exit_code == 0
+    expect run_command("compare ideal blind ideal --photons 1").exit_code == 1
     for arguments in ["compare", "compare ideal crowded"] {
       ran = run_command(arguments)
       expect ran.exit_code == 2 and ran.stdout == ""

@@ -9,7 +9,7 @@ import ./tally { Tally }
 
 const graph_width = 30
 
-pub fn full(study: Study) -> Text {
+pub fn full(study: Study) -> Text uses nothing {
   var sections: List<Text> = [heading(study), light(study)]
   for sensor in 0..study.design.detector.layout.sensors.size {
     sections.push(timing(study, sensor))
@@ -46,7 +46,7 @@ spec fn least_light(study: Study) -> Int {
   study.design.target.photons_per_event * study.survey.cells[study.verdict.dimmest].detected()
 }
 
-pub fn comparison(candidates: [Candidate], plan: Plan) -> Text {
+pub fn comparison(candidates: [Candidate], plan: Plan) -> Text uses nothing {
   var rows: List<List<Text>> = [
     [
       "design", "verdict", "collected", "mean p.e.", "dimmest p.e.", "events detected", "spread ns",
