@@ -64,6 +64,88 @@ test "a bare rod guides to each end half of what doesn't leave by its four sides
   tracer.expect_share(0.75 * guided, fate => fate is :lost(:missed_by_sensor))
 }
 
+test "each face acts by its own finish" {
+  // Light passes straight out of the one bare face, and the rest are black.
+  face = each(Face.all)
+  var finishes = [smooth(:paint); 6]
+  finishes[Int(face)] = smooth(:nothing)
+  plastic = Plastic { ..clear, refractive_index: 1.0 }
+  tracer = Tracer(Detector { layout: Layout(cube, []), plastic, finishes })
+  var rng = random.new(1)
+  for aim in Face.all {
+    var photon = aimed([5.0, 5.0, 5.0], aim)
+    expect tracer.bounce(edit photon, edit rng)
+      == :lost(if aim == face { :escaped } else { :absorbed_by_wrap })
+  }
+}
+
+table outward(face: Face) -> Vector {
+  :left   => vec3(-1.0, 0.0, 0.0)
+  :right  => vec3(1.0, 0.0, 0.0)
+  :front  => vec3(0.0, -1.0, 0.0)
+  :back   => vec3(0.0, 1.0, 0.0)
+  :bottom => vec3(0.0, 0.0, -1.0)
+  :top    => vec3(0.0, 0.0, 1.0)
+}
+
+fn aimed(position: [F64; 3], face: Face) -> Photon {
+  Photon { position, direction: outward(face), emitted_ns: 2.0, range: 1000.0 }
+}
+
+test "a sensor takes the light that meets its patch, after the time that the path takes" {
+  (face, path) = each(
+    (Face.left, 3.0),
+    (Face.right, 97.0),
+    (Face.front, 5.0),
+    (Face.back, 15.0),
+    (Face.bottom, 7.0),
+    (Face.top, 3.0),
+  )
+
+  // The patch is around the point (3, 5, 7), as seen from its face.
+  (x, y, z) = (Span { from: 2, to: 4 }, Span { from: 4, to: 6 }, Span { from: 6, to: 8 })
+  (u, v) = match face {
+    :left | :right => (y, z)
+    :front | :back => (x, z)
+    :bottom | :top => (x, y)
+  }
+
+  sensor = Sensor { ..window(face), patch: Patch { face, u, v } }
+  tracer = built(Bar { ..rod, width_mm: 20 }, smooth(:paint), [window(face, 1), sensor])
+  var rng = random.new(1), photon = aimed([3.0, 5.0, 7.0], face)
+  expect tracer.bounce(edit photon, edit rng) is some(:detected(1, time))
+    and time.is_near(2.0 + path * 1.5 / 299.792458, 1e-12)
+
+  // Just past any of its four edges, light meets the paint.
+  for side in Face.all.filter(side => outward(side).dot(outward(face)) == 0.0) {
+    start = vec3(3.0, 5.0, 7.0) + outward(side) * 1.001
+    photon = aimed([start.x, start.y, start.z], face)
+    expect tracer.bounce(edit photon, edit rng) == :lost(:absorbed_by_wrap)
+  }
+}
+
+test "photons start at every depth alike" {
+  // This plastic absorbs light within about 0.5 mm, so a wide face gets a quarter of that layer's.
+  slab = Bar { length_mm: 1000, width_mm: 1000, thickness_mm: 10 }
+  sensor = window(each(Face.bottom, Face.top), 1000)
+  tracer = built(slab, smooth(:paint), [sensor], Plastic { ..clear, absorption_length_mm: 0.5 })
+  expect_chance(0.25 * 0.5 / 10.0, (edit rng) => {
+    tracer.trace(500.0, 500.0, 1, edit rng) is :detected(_, _)
+  })
+}
+
+test "the bounce limit allows just that many bounces" {
+  // Every meeting with this paint is survived half of the time.
+  limit = each(1, 2, 3)
+  tracer = built(cube, smooth(:paint, 0.5), [])
+  tracer.expect_share(0.5.powi(limit), fate => fate is :at_bounce_limit, bounce_limit: limit)
+}
+
+test "a roughness is the angle of the facets' typical slope" {
+  (roughness_deg, slope) = each((Roughness(12.0), 0.212557), (Roughness(45.0), 1.0))
+  expect Wall(:top, Finish { ..smooth(:nothing), roughness_deg }).rms_slope.is_near(slope, 1e-6)
+}
+
 test "sensors with no grease only get the light in their escape cones" {
   dry = [Face.left, Face.right].map(face => Sensor { ..window(face), coupling_index: 1.0 })
   tracer = built(cube, smooth(:nothing), dry)
