@@ -72,6 +72,11 @@ test "a face may have a finish of its own" {
   expect read(sample).detector.finishes == [foil, own, foil, foil, foil, foil]
 }
 
+test "a sensor with no edges fills its face" {
+  patch = read(sample.replace(`"left", "y_mm": [0, 25]`, `"top"`)).detector.layout.sensors[0].patch
+  expect patch == Patch { face: :top, u: span([0, 500]), v: span([0, 50]) }
+}
+
 test "a face's own finish goes to that face alone" {
   face = each(Face.all)
   finishes = read(sample.replace("right", face.name)).detector.finishes
@@ -120,6 +125,7 @@ test "a value is accepted up to its limit, and refused past it" {
     ("0.4", `0.4, "coupling_index": #`, ["1", "10"], ["0.999", "10.001"]),
     ("2000}", `2000, "refractive_index": #}`, ["1", "10"], ["0.999", "10.001"]),
     ("2000}", `2000, "decay_time_ns": #}`, ["0", "1000"], ["-0.001", "-1"]),
+    ("99", "#", ["0.001", "99.999"], ["0", "100"]),
     ("20000", "#", ["1", "1000000000"], ["0", "1000000001"]),
     (": 10,", ": #,", ["1", "1000000000"], ["0", "1000000001"]),
   )

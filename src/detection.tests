@@ -30,6 +30,21 @@ test "the needed signal matches the published Poisson limits" {
   expect target(11, 95.0).needed_signal().is_near(16.962, 0.001)
 }
 
+test "a lax target needs little signal" {
+  expect target(1, 1.0).needed_signal().is_near(-(0.99.ln()), 1e-9)
+}
+
+test "more light never turns a pass into a failure" (
+  threshold: u8,
+  percent: u8,
+  tenths: u16,
+  more: u8,
+) {
+  wanted = target(Int(threshold) + 1, (F64(percent) + 0.5) / 2.56)
+  signal = F64(tenths) / 10.0
+  if wanted.is_met(signal) { expect wanted.is_met(signal + F64(more) / 10.0) }
+}
+
 test "every target has a signal that meets it" (threshold: u8, percent: Percent) {
   wanted = target(Int(threshold) + 1, percent)
   expect wanted.is_met(wanted.needed_signal()) and not wanted.is_met(0.0)

@@ -63,6 +63,19 @@ test "grooves run in every direction alike" {
   })
 }
 
+test "rays enter a groove evenly across its mouth" {
+  ray = falling(each(0.0, 45.0, 80.0))
+  for (mark, share) in [(-1.0, 0.0), (-0.5, 0.25), (0.5, 0.75), (1.0, 1.0)] {
+    expect_chance(share, (edit rng) => {
+      // Follow the ray back to the mouth, which runs from -1 to 1 with the trough at 0.
+      groove = Groove.enter(ray, up, level, 1.0, edit rng)
+      path = groove.slope * (1.0 - groove.height) / -ray.z
+      entry = groove.height - path * ray.dot(groove.uphill)
+      (if groove.uphill.x > 0.0 { entry } else { -entry }) < mark
+    })
+  }
+}
+
 test "a ray only meets facets that face it" (degrees: Incidence, slope: u8, seed: u32) {
   var rng = random.new(seed)
   ray = falling(F64(degrees))

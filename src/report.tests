@@ -178,6 +178,19 @@ test "the verdict names the dimmest position, and goes by it" (run: SmallRun) {
   expect run.lines(other).is_empty()
 }
 
+test "a warning comes just when a longer run could change the verdict" (run: SmallRun) {
+  flashes = run.flashes()
+  worst = F64(hits(darkest(flashes).fates))
+  needed = 10.0.ln() / 10.0 * F64(run.photons)
+  could_pass = flashes.all(flash => {
+    F64(hits(flash.fates) + count_of(flash.fates, :at_bounce_limit)) >= needed
+  })
+
+  output = full(run.study())
+  expect output.contains("Raise --photons") == ((worst - needed).powi(2) < 4.0 * max(worst, needed))
+  expect output.contains("Raise --bounce-limit") == (worst < needed and could_pass)
+}
+
 test "a comparison's row sums up the whole bar" (run: SmallRun) {
   flashes = run.flashes()
   (fates, worst) = (all_fates(flashes), darkest(flashes))

@@ -55,6 +55,8 @@ test "a survey matches a plain list of every photon's fate" (
   expect survey.total().launched == photons * along * across
 }
 
+expect Plan {} == Plan { photons: 20_000, along: 20, across: 3, bounce_limit: 10_000, seed: 1 }
+
 test "the seed decides the result" {
   plan = Plan { photons: 100, along: 2 }
   expect run(two_ended(), plan) == run(two_ended(), plan)
