@@ -20,11 +20,7 @@ fn dim_runs(slice: [Bool]) -> List<Run> {
 
   var runs = List<Run>()
   for at, is_dim in slice {
-    invariant every run in runs { run.fits(at) }
     invariant if at > 0 and slice[at - 1] { runs.size > 0 and runs[runs.size - 1].to == at }
-    invariant every step in 0..at {
-      slice[step] == any run in runs { run.has(step) }
-    }
 
     if not is_dim { continue }
     if at > 0 and slice[at - 1] {
@@ -57,18 +53,11 @@ fn join(slices: [List<Run>]) -> List<Region> {
 
   var regions = List<Region>()
   for from, runs in slices {
-    invariant every region in regions { follows(region, slices) }
-    invariant every slice in 0..from {
-      every run in slices[slice] { is_covered(regions, slice, run) }
-    }
-
-    for done, run in runs {
-      invariant every region in regions { follows(region, slices) }
+    for run in runs {
+      // This is why a run that the slice before has too can be skipped: its region goes on here.
       invariant every slice in 0..from {
         every other in slices[slice] { is_covered(regions, slice, other) }
       }
-
-      invariant every other in runs[..done] { is_covered(regions, from, other) }
 
       if from > 0 and slices[from - 1].has(run) { continue }
       var to = from + 1
@@ -89,6 +78,8 @@ fn join(slices: [List<Run>]) -> List<Region> {
 pub fn find(is_dim: [Bool], along: Size, across: Size) -> List<Region> {
   require is_dim.size == along * across
   claim every region in result { region.along.fits(along) and region.across.fits(across) }
+
+  // A cell is in a region exactly when it's dim.
   claim every slice in 0..along {
     every step in 0..across {
       is_dim[slice * across + step] == any region in result { region.has(slice, step) }
@@ -104,16 +95,13 @@ pub fn find(is_dim: [Bool], along: Size, across: Size) -> List<Region> {
   } by {
     spec slice = cell / across
     spec step = cell % across
-    prove 0 <= slice < along and 0 <= step < across and cell == slice * across + step
     prove is_dim[slice * across..(slice + 1) * across][step]
     prove not slices[slice].is_empty()
-    prove is_covered(regions, slice, slices[slice][0])
   }
 
   prove every region in regions { is_dim.has(true) } by {
     spec slice = region.along.from
     prove slices[slice].has(region.across) and region.across.has(region.across.from)
-    prove is_dim[slice * across..(slice + 1) * across][region.across.from]
   }
 
   regions
