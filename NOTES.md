@@ -19,7 +19,7 @@
 - A bounce is one meeting with a face, from inside or from the air gap. On a rough face, each wall of a groove that the photon meets is one. A photon that's still going after the last one allowed has reached the limit.
 - "Collected" light has entered a sensor, and "detected" light has also made a photoelectron.
 - Times count from the particle's passing, and include the plastic's decay. A spread is the standard deviation of single detected photons, and needs a sample of two. A comparison shows the spread over the whole bar, at the sensor where it's widest.
-- A comparison holds each design to its own target. It lists those that pass first, and then goes by the signal at the dimmest position. If any design is refused, none is run.
+- A comparison holds each design to its own target. It lists those that pass first, and then goes by the signal at the dimmest position. Designs that tie stay in the order given. If any design is refused, none is run.
 - Of equally dim positions, the one with the lowest x, and then the lowest y, is named.
 - A failing verdict comes with a warning if detecting the photons at the bounce limit would have made it pass.
 - So that counts can't overflow, the grid is at most 1,000 by 1,000, and photons, bounces and the threshold are each at most a billion. A refractive index is from 1 to 10, and a roughness from 0 to 45 degrees.

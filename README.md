@@ -53,14 +53,25 @@ The model has one wavelength, and no polarization, scattering inside the plastic
 
 ## What's proved, and what's tested
 
-Proved:
-- Every position gets the photons that were asked for, and each is counted under exactly one fate. One that reaches the bounce limit is counted apart, and never as signal or as a loss. That the tracer gives a photon the right fate is only tested.
+Proved, for any run that finishes:
+- Every position gets the photons that were asked for, and each is counted under exactly one fate. One that reaches the bounce limit is counted apart, and never as signal or as a loss. The totals for the whole bar keep each fate's count. That the tracer gives a photon the right fate and sensor is only tested.
 - A set of patches is refused exactly when two of them share a point of a face, or one has a point off its face. Reading the patches from the file, and which dimensions each face has, are only tested.
 - A design passes exactly when every tested position meets the target, so the dimmest must. One with a position where nothing was detected never passes. The formula that turns a position's count into a chance of detection is only tested, against published Poisson limits.
+- A position is marked as dim, and is in a dim region, exactly when it misses the target. So a design has a dim region exactly when it fails. That regions don't overlap, and their edges in millimeters, are only tested.
+- The position that's named as dimmest detected the fewest photons, and is the first of any that tie.
+- A comparison's ranking has each design once, with those that pass first, and then by the signal at the dimmest position. That ties keep their order is only tested.
+- The exit code is never 0 if a design that was run fails. That each design that you name is run, and the other exit codes, are only tested.
+
+The proofs stop at the results, and say nothing about the printed text.
+
+Checked by the compiler: running a design and writing its report can't read the clock, a file or any randomness but the seed's.
+
+Checked at run time: the range of each value in a design or an option, as it's read, and that the designs in a comparison were run with the same options.
 
 Only tested:
 - The optics, against textbook results: Fresnel's reflectances, escape cones, a light guide and an integrating sphere.
-- Rough surfaces. From 0 to 45 degrees, they leave even light even. At 12, 30 and 45 degrees, a box matches an integrating sphere to within 4%, which is the test's sampling error. A smoother box between mirrors doesn't mix its light enough for that formula to apply.
+- Rough surfaces. At six roughnesses from 0 to 45 degrees, they leave even light even. At 12, 30 and 45 degrees, a box matches an integrating sphere to within 4%, which is what the test's sample can resolve. A polished box between mirrors doesn't mix its light enough for that formula to apply, and reads about 6% below it.
+- The presets and defaults above, and the comparison that's shown at the top.
 - Where the positions are, and the statistics of arrival times.
-- That the dim regions cover every dim position and no other.
-- That a seed repeats its report, and that the printed report, the ranking and the exit code match the results.
+- The printed figures and warnings, against a plain list of every photon's fate, on grids of up to 4 x 4.
+- That a seed repeats its report, on one core or several.
