@@ -182,6 +182,24 @@ test "a verdict that a longer run could change comes with a warning" with scenar
   })
 }
 
+test "a design that only fails by the worst luck of its 60 positions comes with a warning"
+    with scenarios {
+  with_tool(() => {
+    // Every position truly gives 100 photoelectrons, which is enough.
+    enough = ideal()
+      .replace(`"efficiency": 1`, `"efficiency": 0.1`)
+      .replace(`event": 3`, `event": 1000`)
+      .replace(`electrons": 1`, `electrons": 86`)
+    write_file("enough", enough)
+    conclusion = section(run_command("report enough --photons 1000 --seed 4").stdout, "FAIL")
+    expect conclusion[0].ends_with("which takes 98.1 photoelectrons on average.")
+    expect conclusion[2..]
+      == ["This is within sampling error of the target. Raise --photons to be sure."]
+    expect run_command("compare enough --photons 1000 --seed 4").stdout
+      .ends_with("enough: {conclusion[2]}\n")
+  })
+}
+
 test "a comparison puts passing designs first, and then the brighter ones" with scenarios {
   with_tool(() => {
     ran = run_command("compare blind leaky ideal --along 2 --across 1 --photons 5000")
