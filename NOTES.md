@@ -2,7 +2,7 @@
 
 ## Open questions
 - **What is the detection target?** SPEC.md doesn't say. Here an event is detected when all the sensors together see at least a threshold of photoelectrons, and the target is the percentage of events that must be. A trigger that needs two sensors at once isn't modeled.
-- **Should a pass allow for sampling error?** Here the verdict goes by the estimate, and the report warns when the dimmest position is within two standard errors of the target.
+- **Should a pass allow for sampling error?** Here the verdict goes by the estimate, and the report warns when luck could have decided it.
 
 ## Rules that must always hold
 1. Every photon ends in exactly one counted fate.
@@ -21,5 +21,6 @@
 - Times count from the particle's passing, and include the plastic's decay. A spread is the standard deviation of single detected photons, and needs a sample of two. A comparison shows the spread over the whole bar, at the sensor where it's widest.
 - A comparison holds each design to its own target. It lists those that pass first, and then goes by the signal at the dimmest position. Designs that tie stay in the order given. If any design is refused, none is run.
 - Of equally dim positions, the one with the lowest x, and then the lowest y, is named.
+- A pass comes with a sampling warning if the dimmest position is within two standard errors of the target. Bad luck at any position can fail a design, so a failure is allowed more: the square root of 4 + 2 ln(positions), which is 3.5 on the default grid.
 - A failing verdict comes with a warning if detecting the photons at the bounce limit would have made it pass.
 - So that counts can't overflow, the grid is at most 1,000 by 1,000, and photons, bounces and the threshold are each at most a billion. A refractive index is from 1 to 10, and a roughness from 0 to 45 degrees.

@@ -187,7 +187,9 @@ test "a warning comes just when a longer run could change the verdict" (run: Sma
   })
 
   output = full(run.study())
-  expect output.contains("Raise --photons") == ((worst - needed).powi(2) < 4.0 * max(worst, needed))
+  chances = if worst < needed { flashes.size } else { 1 }
+  expect output.contains("Raise --photons")
+    == ((worst - needed).powi(2) < (4.0 + 2.0 * F64(chances).ln()) * max(worst, needed))
   expect output.contains("Raise --bounce-limit") == (worst < needed and could_pass)
 }
 

@@ -89,7 +89,12 @@ pub type Doubt = close_call | bounce_limit
 
 pub fn Study.doubts(self) -> List<Doubt> {
   var doubts = List<Doubt>()
-  if verdict.is_close_call(@dimmest().detected(), @plan.photons, @design.target) {
+  if verdict.is_close_call(
+    @dimmest().detected(),
+    @survey.cells.size,
+    @plan.photons,
+    @design.target,
+  ) {
     doubts.push(:close_call)
   }
 

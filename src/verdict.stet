@@ -33,8 +33,14 @@ pub fn judge(detected: [Size], photons: PhotonCount, target: Target) -> Verdict 
   Verdict { is_dim, dimmest, passes: not is_dim.has(true) }
 }
 
-// Whether a count is within two standard errors of the one that would just meet the target.
-pub fn is_close_call(detected: Size, photons: PhotonCount, target: Target) -> Bool {
+// Whether luck could have put the dimmest position's count on its side of the target. A false pass
+// needs luck at one position, so it's allowed two standard errors. A false failure can come from
+// any position, so it's allowed enough more to be that many times rarer at each.
+pub fn is_close_call(dimmest: Size, positions: Size, photons: PhotonCount, target: Target) -> Bool {
+  count = F64(dimmest)
   needed = target.needed_signal() / target.signal(1, photons)
-  (F64(detected) - needed).abs() < 2.0 * max(needed, F64(detected)).sqrt()
+
+  // A normal tail falls at least as fast as exp(-errors^2 / 2).
+  errors = if count < needed { (4.0 + 2.0 * F64(positions).ln()).sqrt() } else { 2.0 }
+  (count - needed).abs() < errors * max(needed, count).sqrt()
 }
