@@ -200,6 +200,27 @@ test "a design that only fails by the worst luck of its 60 positions comes with 
   })
 }
 
+test "a design that only fails by the bounce limit and bad luck together comes with a warning"
+    with scenarios {
+  guide = `
+    {
+      "bar": {"length_mm": 100, "width_mm": 20, "thickness_mm": 10},
+      "plastic": {"absorption_length_mm": 4000},
+      "finish": {"surface": "cast", "wrap": "black_paper"},
+      "faces": {"right": {"surface": "cast", "wrap": "black_paint"}},
+      "sensors": [{"name": "tube", "face": "left", "efficiency": 1, "coupling_index": 1.58}],
+      "target": {"photons_per_event": 1000, "threshold_photoelectrons": 250, "detected_percent": 50}
+    }
+    `
+  with_tool(() => {
+    write_file("guide", guide)
+    expect run_command("report guide --along 4").exit_code == 0
+    hurried = run_command("report guide --along 4 --photons 2000 --bounce-limit 15 --seed 42")
+    expect section(hurried.stdout, "FAIL")[2..]
+      == ["The photons at the bounce limit could make up the shortfall. Raise --bounce-limit."]
+  })
+}
+
 test "a comparison puts passing designs first, and then the brighter ones" with scenarios {
   with_tool(() => {
     ran = run_command("compare blind leaky ideal --along 2 --across 1 --photons 5000")
