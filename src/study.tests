@@ -1,35 +1,62 @@
+// These designs are simple enough that their true verdicts are known.
 import ./design
 import ./geometry { Face }
 
-// A clear cube that's covered in sensors, so a tenth of the photons from any position are detected.
-// It meets its target by this margin in percent, or misses it if the margin is negative.
-fn even_cube(margin: F64) -> Design {
-  sensor = `{"name": "FACE", "face": "FACE", "efficiency": 0.1, "coupling_index": 1.58}`
+// A clear, smooth, bare bar with a sensor all over each of `faces`. `share` is the true chance that
+// a photon from its dimmest position is detected.
+data KnownBar { length_mm: Int, faces: List<Face>, efficiency: F64, share: F64 }
+
+// Gives the bar a target that it only just meets, or only just misses.
+fn KnownBar.borderline(self, should_pass: Bool) -> Design {
+  sensor = `{"name": "FACE", "face": "FACE", "efficiency": EFFICIENCY, "coupling_index": 1.5}`
   template = `
     {
-      "bar": {"length_mm": 10, "width_mm": 10, "thickness_mm": 10},
-      "plastic": {"absorption_length_mm": 1000000000000},
-      "finish": {"surface": "polished", "wrap": "bare"},
+      "bar": {"length_mm": LENGTH, "width_mm": 10, "thickness_mm": 10},
+      "plastic": {"absorption_length_mm": 1000000000000, "refractive_index": 1.5},
+      "finish": {"surface": "cast", "roughness_deg": 0, "wrap": "bare"},
       "sensors": [SENSORS],
       "target": {"photons_per_event": 20, "threshold_photoelectrons": 1, "detected_percent": GOAL}
     }
     `
-  sensors = Face.all.map(face => sensor.replace("FACE", face.name)).join(",")
 
-  // An event makes 2 photoelectrons on average, and is only missed if it makes none.
-  percent_seen = 100.0 * (1.0 - (-2.0).exp())
-  design.read(template.replace("SENSORS", sensors).replace("GOAL", "{percent_seen - margin}"))
+  // An event is only missed if it makes no photoelectron.
+  needed_signal = 20.0 * @share * if should_pass { 0.99999 } else { 1.00001 }
+  design.read(
+    template
+      .replace("LENGTH", "{@length_mm}")
+      .replace("SENSORS", @faces.map(face => sensor.replace("FACE", face.name)).join(","))
+      .replace("EFFICIENCY", "{@efficiency}")
+      .replace("GOAL", "{100.0 * (1.0 - (-needed_signal).exp())}")
+  )
+}
+
+// How many seeds of 100 give the wrong verdict with no warning.
+fn KnownBar.misleading_seeds(self, should_pass: Bool, plan: Plan) -> Int {
+  borderline = @borderline(should_pass)
+  var misleading = 0
+  for seed in 0..100 {
+    study = Study.run(borderline, Plan { ..plan, seed })
+    misleading += Int(study.verdict.passes != should_pass and study.doubts().is_empty())
+  }
+
+  misleading
 }
 
 test "on any grid, at most 1 seed in 20 gives the wrong verdict with no warning" {
   (along, across) = each((1, 1), (4, 2), (20, 3))
-  should_pass = each(true, false)
-  cube = even_cube(if should_pass { 0.001 } else { -0.001 })
-  var misleading = 0
-  for seed in 0..100 {
-    study = Study.run(cube, Plan { photons: 300, along, across, seed })
-    misleading += Int(study.verdict.passes != should_pass and study.doubts().is_empty())
+  cube = KnownBar { length_mm: 10, faces: Face.all, efficiency: 0.1, share: 0.1 }
+  expect cube.misleading_seeds(each(true, false), Plan { photons: 300, along, across }) <= 5
+}
+
+test "at any bounce limit, at most 1 seed in 20 gives the wrong verdict with no warning" {
+  // From its middle, a rod guides all the light that's outside the escape cones of its four sides.
+  rod = KnownBar { length_mm: 200, faces: [:left, :right], efficiency: 1.0, share: 0.490712 }
+  plan = Plan {
+    photons: 300,
+    along: 1,
+    across: each(1, 8),
+    bounce_limit: each(1, 10, 30, 100, 10_000),
   }
 
-  expect misleading <= 5
+  expect rod.misleading_seeds(each(true, false), plan) <= 5
 }
