@@ -22,5 +22,5 @@
 - A comparison holds each design to its own target. It lists those that pass first, and then goes by the signal at the dimmest position. Designs that tie stay in the order given. If any design is refused, none is run.
 - Of equally dim positions, the one with the lowest x, and then the lowest y, is named.
 - A pass comes with a sampling warning if the dimmest position is within two standard errors of the target. Bad luck at any position can fail a design, so a failure is allowed more: the square root of 4 + 2 ln(positions), which is 3.5 on the default grid.
-- A failing verdict comes with a warning if detecting the photons at the bounce limit would have made it pass.
+- A failing verdict comes with a warning if detecting the photons at the bounce limit would have made it pass, or would have brought it within sampling error of the target.
 - So that counts can't overflow, the grid is at most 1,000 by 1,000, and photons, bounces and the threshold are each at most a billion. A refractive index is from 1 to 10, and a roughness from 0 to 45 degrees.

@@ -74,5 +74,5 @@ Only tested:
 - The presets and defaults above, and the comparison that's shown at the top.
 - Where the positions are, and the statistics of arrival times.
 - The printed figures and warnings, against a plain list of every photon's fate, on grids of up to 4 x 4.
-- That sampling error seldom gives a wrong verdict with no warning: less than 1 time in 40, for a design that's right at its target, on 1, 60 or a million positions.
+- That sampling error seldom gives a wrong verdict with no warning: less than 1 time in 40, for a design that's right at its target, on 1, 60 or a million positions. With a low bounce limit too, it's at most 1 seed in 20 for a light guide.
 - That a seed repeats its report, on one core or several.

@@ -182,15 +182,15 @@ test "a warning comes just when a longer run could change the verdict" (run: Sma
   flashes = run.flashes()
   worst = F64(hits(darkest(flashes).fates))
   needed = 10.0.ln() / 10.0 * F64(run.photons)
-  could_pass = flashes.all(flash => {
-    F64(hits(flash.fates) + count_of(flash.fates, :at_bounce_limit)) >= needed
-  })
+  at_best = flashes.map(flash => F64(hits(flash.fates) + count_of(flash.fates, :at_bounce_limit)))
+  allowance = 4.0 + 2.0 * F64(if worst < needed { flashes.size } else { 1 }).ln()
+  is_close = (worst - needed).powi(2) < allowance * max(worst, needed)
+  luck = if is_close { 0.0 } else { (allowance * needed).sqrt() }
 
   output = full(run.study())
-  chances = if worst < needed { flashes.size } else { 1 }
-  expect output.contains("Raise --photons")
-    == ((worst - needed).powi(2) < (4.0 + 2.0 * F64(chances).ln()) * max(worst, needed))
-  expect output.contains("Raise --bounce-limit") == (worst < needed and could_pass)
+  expect output.contains("Raise --photons") == is_close
+  expect output.contains("Raise --bounce-limit")
+    == (worst < needed and at_best.all(count => count + luck >= needed))
 }
 
 test "a comparison's row sums up the whole bar" (run: SmallRun) {

@@ -89,19 +89,20 @@ pub type Doubt = close_call | bounce_limit
 
 pub fn Study.doubts(self) -> List<Doubt> {
   var doubts = List<Doubt>()
-  if verdict.is_close_call(
-    @dimmest().detected(),
-    @survey.cells.size,
-    @plan.photons,
-    @design.target,
-  ) {
-    doubts.push(:close_call)
-  }
+  is_close = @is_close_call(@dimmest().detected())
+  if is_close { doubts.push(:close_call) }
+  if @verdict.passes { return doubts }
 
-  at_best = @survey.cells.map(cell => Size(cell.detected() + cell.at_bounce_limit))
-  if not @verdict.passes and verdict.judge(at_best, @plan.photons, @design.target).passes {
+  // The photons at the bounce limit may make up the whole shortfall, or the part that luck can't.
+  counts = @survey.cells.map(cell => Size(cell.detected() + cell.at_bounce_limit))
+  at_best = verdict.judge(counts, @plan.photons, @design.target)
+  if at_best.passes or (not is_close and @is_close_call(counts[at_best.dimmest])) {
     doubts.push(:bounce_limit)
   }
 
   doubts
+}
+
+fn Study.is_close_call(self, dimmest: Size) -> Bool {
+  verdict.is_close_call(dimmest, @survey.cells.size, @plan.photons, @design.target)
 }
