@@ -60,7 +60,7 @@ Proved, for any run that finishes:
 - A position is marked as dim, and is in a dim region, exactly when it misses the target. So a design has a dim region exactly when it fails. That regions don't overlap, and their edges in millimeters, are only tested.
 - The position that's named as dimmest detected the fewest photons, and is the first of any that tie.
 - A comparison's ranking has each design once, with those that pass first, and then by the signal at the dimmest position. That ties keep their order is only tested.
-- The exit code is never 0 if a design that was run fails. That each design that you name is run, and the other exit codes, are only tested.
+- The exit code is never 0 if a design that was run fails. Working out a command's verdict runs as many designs as you named. That they're the ones that you named, and the other exit codes, are only tested.
 
 The proofs stop at the results, and say nothing about the printed text.
 

@@ -16,6 +16,10 @@ type Designs = List<cli.File> where it.size > 0
 
 Command is cli.Cli
 
+spec fn Command.design_count(self) -> Int {
+  if self is :compare(designs, _) { designs.size } else { 1 }
+}
+
 const exit_failed = 1
 const exit_refused = 2
 const exit_output_lost = 3
@@ -32,6 +36,9 @@ fn run(command: Command) -> (Text, Bool) {
   claim if succeeds {
     result.1 == every Study.run(_, _) returned study { study.verdict.passes }
   }
+
+  // A pass can't come from running fewer designs than were named.
+  claim if succeeds { Study.run.calls.size == command.design_count() }
 
   match command {
     :report(file, plan) => {
