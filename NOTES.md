@@ -1,8 +1,10 @@
 # Notes
 
 ## Open questions
+- **How near the bar's ends must a design work?** SPEC.md goes by the tested positions, but doesn't say where they are. Here each is the middle of a cell, so the default grid stays 2.5% of the length from each end. examples/foil.json passes so, with no warning, but its first 5 mm beside the sensor give about 54 photoelectrons where it needs 56.2. The alternative is to test the ends too, at a margin that the owner chooses, which would fail more designs with a small sensor.
 - **What is the detection target?** SPEC.md doesn't say. Here an event is detected when all the sensors together see at least a threshold of photoelectrons, and the target is the percentage of events that must be. A trigger that needs two sensors at once isn't modeled.
-- **Should a pass allow for sampling error?** Here the verdict goes by the estimate, and the report warns when luck could have decided it.
+- **Should a pass allow for sampling error?** Here the verdict goes by the estimate, and the report warns when luck could have decided it. A warning doesn't change the exit code.
+- **Should a comparison mark designs that are too close to rank?** Here it ranks by the estimates, with no warning, so designs that differ by a few percent can swap places with the seed.
 
 ## Rules that must always hold
 1. Every photon ends in exactly one counted fate.

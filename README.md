@@ -17,6 +17,8 @@ Follows seeded photons through a polished and wrapped plastic bar, and reports t
 
 Both take `--photons` (for each position), `--along` and `--across` (the grid of positions), `--bounce-limit` and `--seed`. The exit code is 0 if every design passes, 1 if any fails, 2 if a design or an option is refused, and 3 if the output couldn't be written.
 
+A pass covers only the tested positions. The corners beside a small sensor can be the dimmest part of a bar, and the default grid misses them: examples/foil.json fails in its first 5 mm with `--along 200`.
+
 ## A design
 
     {
