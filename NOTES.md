@@ -1,10 +1,7 @@
 # Notes
 
 ## Open questions
-- **How near the bar's ends must a design work?** SPEC.md goes by the tested positions, but doesn't say where they are. Here each is the middle of a cell, so the default grid stays 2.5% of the length from each end. examples/foil.json passes so, with no warning, but its first 5 mm beside the sensor give about 54 photoelectrons where it needs 56.2. The alternative is to test the ends too, at a margin that the owner chooses, which would fail more designs with a small sensor.
-- **What is the detection target?** SPEC.md doesn't say. Here an event is detected when all the sensors together see at least a threshold of photoelectrons, and the target is the percentage of events that must be. A trigger that needs two sensors at once isn't modeled.
-- **Should a pass allow for sampling error?** Here the verdict goes by the estimate, and the report warns when luck could have decided it. A warning doesn't change the exit code.
-- **Should a comparison mark designs that are too close to rank?** Here it ranks by the estimates, with no warning, so designs that differ by a few percent can swap places with the seed.
+None.
 
 ## Rules that must always hold
 1. Every photon ends in exactly one counted fate.
@@ -13,6 +10,8 @@
 4. A design passes only if its dimmest tested position meets the detection target.
 5. Every tested position where too many events would be missed is in a reported dim region.
 6. The same design, options and seed give the same report.
+7. Two neighbors in a ranking are called too close exactly when they have the same verdict and `(p*a - q*b)^2 <= (4 + 2 ln n) * (a + b) * p * q`. Here a and b are the photons detected from each one's dimmest position, p and q their `photons_per_event`, and n the number of positions.
+8. A warning never changes a verdict, a figure, the order or the exit code.
 
 ## Other rules
 - The bar is cut into equal cells, and each is tested at its middle, so the very edges aren't tested. A dim region is a rectangle of whole cells.
@@ -22,7 +21,8 @@
 - "Collected" light has entered a sensor, and "detected" light has also made a photoelectron.
 - Times count from the particle's passing, and include the plastic's decay. A spread is the standard deviation of single detected photons, and needs a sample of two. A comparison shows the spread over the whole bar, at the sensor where it's widest.
 - A comparison holds each design to its own target. It lists those that pass first, and then goes by the signal at the dimmest position. Designs that tie stay in the order given. If any design is refused, none is run.
+- Each pair that's too close to rank gets one line, which names the higher design first. These lines follow all the other warnings, in the order of the ranking. A tie is always too close, even if nothing was detected.
 - Of equally dim positions, the one with the lowest x, and then the lowest y, is named.
-- A pass comes with a sampling warning if the dimmest position is within two standard errors of the target. Bad luck at any position can fail a design, so a failure is allowed more: the square root of 4 + 2 ln(positions), which is 3.5 on the default grid.
-- A failing verdict comes with a warning if detecting the photons at the bounce limit would have made it pass, or would have brought it within sampling error of the target.
+- The verdict goes by the estimate. A pass comes with a sampling warning if the dimmest position is within two standard errors of the target. Bad luck at any position can fail a design, so a failure is allowed more: the square root of 4 + 2 ln(positions), which is 3.5 on the default grid.
+- A failing verdict comes with a warning if detecting the photons at the bounce limit would have made it pass, or would have brought it within sampling error of the target. That goes by the position that would then be dimmest, which needn't be the one that's dimmest now.
 - So that counts can't overflow, the grid is at most 1,000 by 1,000, and photons, bounces and the threshold are each at most a billion. A refractive index is from 1 to 10, and a roughness from 0 to 45 degrees.
