@@ -221,6 +221,34 @@ test "a design that only fails by the bounce limit and bad luck together comes w
   })
 }
 
+test "the bounce limit's warning goes by the position that would then be dimmest" with scenarios {
+  // The position that's dimmer now has so many photons at the limit that it would be the brighter.
+  mirrored = `
+    {
+      "bar": {"length_mm": 100, "width_mm": 20, "thickness_mm": 10},
+      "plastic": {"absorption_length_mm": 4000},
+      "finish": {"surface": "cast", "wrap": "mirror_film"},
+      "sensors": [{"name": "tube", "face": "left", "efficiency": 0.5, "coupling_index": 1.58}],
+      "target": {"photons_per_event": 1000, "threshold_photoelectrons": 890, "detected_percent": 50}
+    }
+    `
+  command = "compare guide.json --photons 2000 --along 2 --across 1 --bounce-limit 4"
+  figures = """
+    Designs tested at 2 x 1 positions with 2,000 photons each (seed 1)
+      design      verdict  collected  mean p.e.  dimmest p.e.  events detected  spread ns  at bounce limit
+      guide.json  FAIL        12.97%       63.3          32.0            0.00%       2.02             3378
+
+    """
+  warning = "The photons at the bounce limit could make up the shortfall. Raise --bounce-limit."
+  with_tool(() => {
+    write_file("guide.json", mirrored)
+    expect run_command(command)
+      == CommandResult { exit_code: 1, stdout: "{figures}  guide.json: {warning}\n" }
+    write_file("guide.json", mirrored.replace("890", "950"))
+    expect run_command(command) == CommandResult { exit_code: 1, stdout: figures }
+  })
+}
+
 test "a comparison puts passing designs first, and then the brighter ones" with scenarios {
   with_tool(() => {
     ran = run_command("compare blind leaky ideal --along 2 --across 1 --photons 5000")
