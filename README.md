@@ -19,6 +19,21 @@ Both take `--photons` (for each position), `--along` and `--across` (the grid of
 
 A pass covers only the tested positions. The corners beside a small sensor can be the dimmest part of a bar, and the default grid misses them: examples/foil.json fails in its first 5 mm with `--along 200`.
 
+## Designs that are too close to rank
+
+When luck could have decided the order of two neighbors in a ranking, a line after the other warnings says so, and names the higher one first:
+
+    foil.json and white_paper.json are too close to rank. Raise --photons to be sure.
+
+Two neighbors get that line when they have the same verdict, and
+
+    (p*a - q*b)^2 <= (4 + 2 ln n) * (a + b) * p * q
+
+where a and b are the photons detected from each one's dimmest position, p and q are their `photons_per_event`, and n is the number of positions. So a tie always gets it, even if nothing was detected. Like any warning, it changes no verdict, figure, order or exit code. It has limits:
+- It speaks of the dimmest signal alone, and not of the mean, the timing or any other column.
+- It errs on the side of warning, so two designs that get it may well be in the right order.
+- No number of photons will part two designs that are truly equal. If the line goes for those, that's luck too.
+
 ## A design
 
     {

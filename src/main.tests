@@ -262,7 +262,7 @@ test "a comparison puts passing designs first, and then the brighter ones" with 
 
 fn ranking(designs: Str) -> List<Text> {
   output = run_command("compare {designs} --along 3 --across 1 --photons 2000").stdout
-  rows = section(output, "Designs")[1..].filter(row => not row.contains(":"))
+  rows = section(output, "Designs")[1..].filter(row => not row.contains("Raise --"))
   rows.map(row => row.words().list()[..2].join(" "))
 }
 
@@ -319,5 +319,110 @@ test "a comparison passes if every design does, and is refused if any is" with s
       ran = run_command(arguments)
       expect ran.exit_code == 2 and ran.stdout == ""
     }
+  })
+}
+
+// Writes a tiny ideal cube whose light has no delay, so that its row is known exactly.
+fn write_cube(name: Str, photons_per_event: Int, threshold: Int = 1, efficiency: Int = 1) {
+  cube = ideal()
+    .replace(`10, "width_mm": 10, "thickness_mm": 10`, `1, "width_mm": 1, "thickness_mm": 1`)
+    .replace(`"plastic": {`, `"plastic": {"decay_time_ns": 0, `)
+    .replace(`"efficiency": 1`, "\"efficiency\": {efficiency}")
+    .replace(`event": 3`, "event\": {photons_per_event}")
+    .replace(`electrons": 1`, "electrons\": {threshold}")
+    .replace(`percent": 90`, `percent": 50`)
+  write_file(name, cube)
+}
+
+test "a gap is too close up to the limit, which is wider among more positions" with scenarios {
+  with_tool(() => {
+    write_cube("dim.json", 100)
+    write_cube("bright.json", 200)
+    expect run_command("compare dim.json bright.json --photons 16 --along 1 --across 1")
+      == CommandResult {
+        exit_code: 0,
+        stdout: """
+          Designs tested at 1 x 1 positions with 16 photons each (seed 1)
+            design       verdict  collected  mean p.e.  dimmest p.e.  events detected  spread ns  at bounce limit
+            bright.json  PASS       100.00%      200.0         200.0          100.00%       0.00                0
+            dim.json     PASS       100.00%      100.0         100.0          100.00%       0.00                0
+            bright.json and dim.json are too close to rank. Raise --photons to be sure.
+
+          """,
+      }
+
+    expect run_command("compare dim.json bright.json --photons 17 --along 1 --across 1")
+      == CommandResult {
+        exit_code: 0,
+        stdout: """
+          Designs tested at 1 x 1 positions with 17 photons each (seed 1)
+            design       verdict  collected  mean p.e.  dimmest p.e.  events detected  spread ns  at bounce limit
+            bright.json  PASS       100.00%      200.0         200.0          100.00%       0.00                0
+            dim.json     PASS       100.00%      100.0         100.0          100.00%       0.00                0
+
+          """,
+      }
+
+    expect run_command("compare dim.json bright.json --photons 21 --along 1 --across 2")
+      == CommandResult {
+        exit_code: 0,
+        stdout: """
+          Designs tested at 1 x 2 positions with 21 photons each (seed 1)
+            design       verdict  collected  mean p.e.  dimmest p.e.  events detected  spread ns  at bounce limit
+            bright.json  PASS       100.00%      200.0         200.0          100.00%       0.00                0
+            dim.json     PASS       100.00%      100.0         100.0          100.00%       0.00                0
+            bright.json and dim.json are too close to rank. Raise --photons to be sure.
+
+          """,
+      }
+  })
+}
+
+test "close neighbors with the same verdict are named in order, after the other warnings"
+    with scenarios {
+  with_tool(() => {
+    write_cube("hard.json", 105, threshold: 1000)
+    write_cube("edge.json", 100, threshold: 100)
+    write_cube("good.json", 110)
+    write_cube("best.json", 120)
+    expect run_command(
+      "compare hard.json edge.json good.json best.json --photons 100 --along 1 --across 1"
+    )
+      == CommandResult {
+        exit_code: 1,
+        stdout: """
+          Designs tested at 1 x 1 positions with 100 photons each (seed 1)
+            design     verdict  collected  mean p.e.  dimmest p.e.  events detected  spread ns  at bounce limit
+            best.json  PASS       100.00%      120.0         120.0          100.00%       0.00                0
+            good.json  PASS       100.00%      110.0         110.0          100.00%       0.00                0
+            edge.json  PASS       100.00%      100.0         100.0           51.33%       0.00                0
+            hard.json  FAIL       100.00%      105.0         105.0            0.00%       0.00                0
+            edge.json: This is within sampling error of the target. Raise --photons to be sure.
+            best.json and good.json are too close to rank. Raise --photons to be sure.
+            good.json and edge.json are too close to rank. Raise --photons to be sure.
+
+          """,
+      }
+  })
+}
+
+test "designs that detect nothing are too close to rank" with scenarios {
+  with_tool(() => {
+    write_cube("dead.json", 100, threshold: 10, efficiency: 0)
+    write_cube("weak.json", 100, threshold: 1000)
+    write_cube("blind.json", 200, threshold: 10, efficiency: 0)
+    expect run_command("compare dead.json weak.json blind.json --photons 1000 --along 2 --across 1")
+      == CommandResult {
+        exit_code: 1,
+        stdout: """
+          Designs tested at 2 x 1 positions with 1,000 photons each (seed 1)
+            design      verdict  collected  mean p.e.  dimmest p.e.  events detected  spread ns  at bounce limit
+            weak.json   FAIL       100.00%      100.0         100.0            0.00%       0.00                0
+            dead.json   FAIL       100.00%        0.0           0.0            0.00%          -                0
+            blind.json  FAIL       100.00%        0.0           0.0            0.00%          -                0
+            dead.json and blind.json are too close to rank. Raise --photons to be sure.
+
+          """,
+      }
   })
 }

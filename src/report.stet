@@ -46,6 +46,16 @@ spec fn least_light(study: Study) -> Int {
   study.design.target.photons_per_event * study.survey.cells[study.verdict.dimmest].detected()
 }
 
+// The places in a ranking whose design is too close to the one above it.
+fn close_places(ranking: [Candidate]) -> List<Int> {
+  var places = List<Int>()
+  for place in 1..ranking.size {
+    if ranking[place - 1].study.is_too_close_to(ranking[place].study) { places.push(place) }
+  }
+
+  places
+}
+
 pub fn comparison(candidates: [Candidate], plan: Plan) -> Text uses nothing {
   var rows: List<List<Text>> = [
     [
@@ -54,16 +64,24 @@ pub fn comparison(candidates: [Candidate], plan: Plan) -> Text uses nothing {
     ],
   ]
   var warnings = ""
-  for candidate in ranked(candidates, plan) {
+  ranking = ranked(candidates, plan)
+  for candidate in ranking {
     rows.push(candidate.row())
     for doubt in candidate.study.doubts() {
-      warnings += "{printf.replace_control_chars(candidate.name)}: {warning(doubt)}\n"
+      warnings += "{candidate.shown_name()}: {warning(doubt)}\n"
     }
+  }
+
+  for place in close_places(ranking) {
+    warnings += "{ranking[place - 1].shown_name()} and {ranking[place].shown_name()}"
+      + " are too close to rank. Raise --photons to be sure.\n"
   }
 
   alignments: List<Align> = [:left, :left] + List.filled(6, Align.right)
   section("Designs {coverage(plan)}", unicode.format_table(rows, alignments) + warnings)
 }
+
+fn Candidate.shown_name(self) -> Text { printf.replace_control_chars(@name) }
 
 fn Candidate.row(self) -> List<Text> {
   total = @study.survey.total()

@@ -219,3 +219,13 @@ test "a name can't forge a line of the output" {
   expect not study.doubts().is_empty()
   expect output.lines().count(line => line.trim().starts_with("PASS")) == Int(study.verdict.passes)
 }
+
+test "a close pair's names have their control characters replaced, as in the other warnings" {
+  plan = Plan { photons: 1, along: 1, across: 1 }
+  study = Study.run(design.read(lopsided), plan)
+  candidates = ["one\nPASS", "two\u{1b}[2J"].map(name => Candidate { name, study })
+  [.., first, second, pair] = comparison(candidates, plan).lines() else panic("there are warnings")
+  expect pair
+    == "{first.cut(':').0} and {second.cut(':').0.trim()}"
+      + " are too close to rank. Raise --photons to be sure."
+}

@@ -4,7 +4,7 @@ import ./detection { Target }
 import ./regions { Region }
 import ./survey { Plan, Survey }
 import ./tally { Tally }
-import ./verdict { Verdict }
+import ./verdict { Brightness, Verdict }
 
 pub type Study {
   pub readonly design: Design,
@@ -105,4 +105,17 @@ pub fn Study.doubts(self) -> List<Doubt> {
 
 fn Study.is_close_call(self, dimmest: Size) -> Bool {
   verdict.is_close_call(dimmest, @survey.cells.size, @plan.photons, @design.target)
+}
+
+// Whether luck could have decided which of two designs that had the same plan ranks higher.
+pub fn Study.is_too_close_to(self, other: Study) -> Bool {
+  @verdict.passes == other.verdict.passes
+    and verdict.is_too_close(@brightness(), other.brightness(), @survey.cells.size)
+}
+
+fn Study.brightness(self) -> Brightness {
+  Brightness {
+    detected: @dimmest().detected(),
+    photons_per_event: @design.target.photons_per_event,
+  }
 }

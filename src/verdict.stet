@@ -1,5 +1,5 @@
 // Judges a design by the photons that were detected from each tested position.
-import ./detection { Target }
+import ./detection { Count, Target }
 import ./survey { PhotonCount }
 
 pub type Verdict {
@@ -43,4 +43,20 @@ pub fn is_close_call(dimmest: Size, positions: Size, photons: PhotonCount, targe
   // A normal tail falls at least as fast as exp(-errors^2 / 2).
   errors = if count < needed { (4.0 + 2.0 * F64(positions).ln()).sqrt() } else { 2.0 }
   (count - needed).abs() < errors * max(needed, count).sqrt()
+}
+
+// What a design is ranked by: the photons that were detected from its dimmest position, and the
+// number that an event makes.
+pub data Brightness { detected: Size, photons_per_event: Count }
+
+// Whether luck could explain the gap between two designs that were surveyed alike.
+pub fn is_too_close(one: Brightness, other: Brightness, positions: Size) -> Bool {
+  (a, p) = (i128(one.detected), i128(one.photons_per_event))
+  (b, q) = (i128(other.detected), i128(other.photons_per_event))
+  gap = p * a - q * b
+  variance = (a + b) * p * q
+
+  // This is gap^2 <= (4 + 2 ln n) * variance, with only the logarithm's term left to floats. With
+  // one position that's 0, so a gap that's right at the limit isn't decided by rounding.
+  F64(gap * gap - 4 * variance) <= 2.0 * F64(positions).ln() * F64(variance)
 }
