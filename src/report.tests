@@ -1,7 +1,7 @@
 // These tests work out every printed figure again, from a plain list of each photon's fate.
 import math
 import random
-import ./design
+import ./design { Design }
 import ./photon { Fate, Tracer }
 import ./printed
 
@@ -228,4 +228,56 @@ test "a close pair's names have their control characters replaced, as in the oth
   expect pair
     == "{first.cut(':').0} and {second.cut(':').0.trim()}"
       + " are too close to rank. Raise --photons to be sure."
+}
+
+// A variation on `lopsided`. A strict one all but always fails, and a lax one seldom does.
+data Rival { photons_per_event: Dozens, efficiency: Few, is_strict: Bool }
+type Rivals = List<Rival> where it.size <= 5
+
+fn Rival.design(self) -> Design {
+  design.read(
+    lopsided
+      .replace(`event": 10`, "event\": {@photons_per_event}")
+      .replace("0.8", "{F64(@efficiency) / 4.0}")
+      .replace(`percent": 90`, "percent\": {if @is_strict { 99.9999 } else { 1.0 }}")
+  )
+}
+
+fn fewest(study: Study) -> F64 {
+  F64(study.survey.cells.map(cell => cell.detected()).min() else panic("there's a position"))
+}
+
+test "a comparison is each design's own row and warnings, and then the close pairs" (
+  run: SmallRun,
+  rivals: Rivals,
+) {
+  plan = Plan { ..run.plan(), photons: 10 * run.photons }
+  candidates = List.filled_by(rivals.size, at => Candidate {
+    name: "bar{at}",
+    study: Study.run(rivals[at].design(), plan),
+  })
+
+  ranking = candidates.sorted_by(candidate => {
+    study = candidate.study
+    (not study.verdict.passes, -F64(study.design.target.photons_per_event) * fewest(study))
+  })
+
+  var rows = List<Text>(), warnings = List<Text>(), pairs = List<Text>()
+  for place, lower in ranking {
+    alone = printed.section(comparison([lower], plan), "Designs")
+    rows.push(alone[1])
+    warnings.extend(alone[2..])
+    higher = ranking.get(place - 1) else continue
+    (a, p) = (fewest(higher.study), F64(higher.study.design.target.photons_per_event))
+    (b, q) = (fewest(lower.study), F64(lower.study.design.target.photons_per_event))
+    n = F64(run.along * run.across)
+    if higher.study.verdict.passes == lower.study.verdict.passes
+        and (p * a - q * b).powi(2) <= (4.0 + 2.0 * n.ln()) * (a + b) * p * q {
+      pairs.push(
+        "{higher.name} and {lower.name} are too close to rank. Raise --photons to be sure."
+      )
+    }
+  }
+
+  expect printed.section(comparison(candidates, plan), "Designs")[1..] == rows + warnings + pairs
 }

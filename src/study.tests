@@ -60,3 +60,28 @@ test "at any bounce limit, at most 1 seed in 20 gives the wrong verdict with no 
 
   expect rod.misleading_seeds(each(true, false), plan) <= 5
 }
+
+// A cube that truly gives 10 photoelectrons everywhere, which is far more than its target needs.
+fn even_cube(photons_per_event: Int) -> Design {
+  efficiency = 10.0 / F64(photons_per_event)
+  Design {
+    detector: KnownBar { length_mm: 10, faces: Face.all, efficiency, share: efficiency }.borderline(
+      true
+    ).detector,
+    target: Target { photons_per_event, threshold_photoelectrons: 1, detected_percent: 1.0 },
+  }
+}
+
+test "on any grid, at most 1 seed in 20 parts two designs that are truly equal" {
+  (along, across) = each((1, 1), (4, 2), (20, 3))
+  (one, other) = (even_cube(100), even_cube(each(20, 100, 400)))
+  var parted = 0
+  for seed in 0..100 {
+    // Different seeds stand for designs that are too unlike to share their luck.
+    plan = Plan { photons: 600, along, across, seed }
+    rival = Study.run(other, Plan { ..plan, seed: seed + 100 })
+    parted += Int(not Study.run(one, plan).is_too_close_to(rival))
+  }
+
+  expect parted <= 5
+}

@@ -25,3 +25,10 @@ END
 
 # README.md shows this comparison, figure for figure.
 sed -n '/^    Designs tested/,/^$/s/^    //p' "$examples/../README.md" | diff - ranking
+
+# White paper is truly 6% dimmer than foil. This seed ranks it first, and has to say it's unsure.
+cp "$examples/foil.json" foil.json
+sed 's/"foil"/"white_paper"/' foil.json > white_paper.json
+"$PROGRAM" compare foil.json white_paper.json --seed 3 > close
+test "$(tail -n 1 close)" \
+  = '  white_paper.json and foil.json are too close to rank. Raise --photons to be sure.'
