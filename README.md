@@ -77,6 +77,7 @@ Proved, for any run that finishes:
 - A position is marked as dim, and is in a dim region, exactly when it misses the target. So a design has a dim region exactly when it fails. That regions don't overlap, and their edges in millimeters, are only tested.
 - The position that's named as dimmest detected the fewest photons, and is the first of any that tie.
 - A comparison's ranking has each design once, with those that pass first, and then by the signal at the dimmest position. That ties keep their order is only tested.
+- The neighbors in a ranking that are picked as too close are exactly those that the rule above gives, each once and in order. A tie between two with the same verdict always counts. With more than one position, the logarithm's term is in floating point, so the limit is good to about 15 digits. The lines that name them are only tested.
 - The exit code is never 0 if a design that was run fails. Working out a command's verdict runs as many designs as you named. That they're the ones that you named, and the other exit codes, are only tested.
 
 The proofs stop at the results, and say nothing about the printed text.
@@ -92,4 +93,6 @@ Only tested:
 - Where the positions are, and the statistics of arrival times.
 - The printed figures and warnings, against a plain list of every photon's fate, on grids of up to 4 x 4.
 - That sampling error seldom gives a wrong verdict with no warning: less than 1 time in 40, for a design that's right at its target, on 1, 60 or a million positions. With a low bounce limit too, it's at most 1 seed in 20 for a light guide.
+- That a comparison prints each design's own row and warnings, in order, and then the close pairs, for up to five designs. So a close pair changes no verdict, figure or order.
+- That two cubes that are truly equal are called too close on at least 95 seeds of 100, on 1, 8 or 60 positions.
 - That a seed repeats its report, on one core or several.

@@ -48,8 +48,23 @@ spec fn least_light(study: Study) -> Int {
 
 // The places in a ranking whose design is too close to the one above it.
 fn close_places(ranking: [Candidate]) -> List<Int> {
+  claim every place in 1..ranking.size {
+    result.has(place) == ranking[place - 1].study.is_too_close_to(ranking[place].study)
+  }
+
+  // Each comes once, in the order of the ranking.
+  claim every place in result { 1 <= place < ranking.size }
+  claim every at in 1..result.size { result[at - 1] < result[at] }
+
   var places = List<Int>()
   for place in 1..ranking.size {
+    invariant every done in 1..place {
+      places.has(done) == ranking[done - 1].study.is_too_close_to(ranking[done].study)
+    }
+
+    invariant every done in places { 1 <= done < place }
+    invariant every at in 1..places.size { places[at - 1] < places[at] }
+
     if ranking[place - 1].study.is_too_close_to(ranking[place].study) { places.push(place) }
   }
 

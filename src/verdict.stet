@@ -51,6 +51,11 @@ pub data Brightness { detected: Size, photons_per_event: Count }
 
 // Whether luck could explain the gap between two designs that were surveyed alike.
 pub fn is_too_close(one: Brightness, other: Brightness, positions: Size) -> Bool {
+  // Luck alone orders a tie, even one where nothing was detected.
+  claim if one.photons_per_event * one.detected == other.photons_per_event * other.detected {
+    result
+  }
+
   (a, p) = (i128(one.detected), i128(one.photons_per_event))
   (b, q) = (i128(other.detected), i128(other.photons_per_event))
   gap = p * a - q * b
@@ -58,5 +63,6 @@ pub fn is_too_close(one: Brightness, other: Brightness, positions: Size) -> Bool
 
   // This is gap^2 <= (4 + 2 ln n) * variance, with only the logarithm's term left to floats. With
   // one position that's 0, so a gap that's right at the limit isn't decided by rounding.
-  F64(gap * gap - 4 * variance) <= 2.0 * F64(positions).ln() * F64(variance)
+  excess = gap * gap - 4 * variance
+  excess <= 0 or F64(excess) <= 2.0 * F64(positions).ln() * F64(variance)
 }
