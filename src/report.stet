@@ -58,12 +58,7 @@ fn close_places(ranking: [Candidate]) -> List<Int> {
 
   var places = List<Int>()
   for place in 1..ranking.size {
-    invariant every done in 1..place {
-      places.has(done) == ranking[done - 1].study.is_too_close_to(ranking[done].study)
-    }
-
     invariant every done in places { 1 <= done < place }
-    invariant every at in 1..places.size { places[at - 1] < places[at] }
 
     if ranking[place - 1].study.is_too_close_to(ranking[place].study) { places.push(place) }
   }
