@@ -7,11 +7,13 @@ None.
 1. Every photon ends in exactly one counted fate.
 2. Photons that reach the bounce limit are reported separately, and never count as signal.
 3. Sensor patches that overlap or overhang a face are refused.
-4. A design passes only if its dimmest tested position meets the detection target.
+4. A design passes exactly when no position is dim and no slice is poorly timed, so only if its dimmest tested position meets the detection target. A failing report always marks where.
 5. Every tested position where too many events would be missed is in a reported dim region.
 6. The same design, options and seed give the same report.
 7. Two neighbors in a ranking are called too close exactly when they have the same verdict and `(p*a - q*b)^2 <= (4 + 2 ln n) * (a + b) * p * q`. Here a and b are the photons detected from each one's dimmest position, p and q their `photons_per_event`, and n the number of positions.
 8. A warning never changes a verdict, a figure, the order or the exit code.
+9. Adding `timing` changes no photon's fate, light figure, arrival table or dim region.
+10. No photon counts twice toward timing.
 
 ## Other rules
 - The bar is cut into equal cells, and each is tested at its middle, so the very edges aren't tested. A dim region is a rectangle of whole cells.
@@ -23,6 +25,11 @@ None.
 - A comparison holds each design to its own target. It lists those that pass first, and then goes by the signal at the dimmest position. Designs that tie stay in the order given. If any design is refused, none is run.
 - Each pair that's too close to rank gets one line, which names the higher design first. These lines follow all the other warnings, in the order of the ranking. A tie is always too close, even if nothing was detected.
 - Of equally dim positions, the one with the lowest x, and then the lowest y, is named.
+- The two warnings below go by light alone, as if the design had no `timing`, so in them a pass means that no position is dim. A ranking and its close pairs go by the whole verdict.
 - The verdict goes by the estimate. A pass comes with a sampling warning if the dimmest position is within two standard errors of the target. Bad luck at any position can fail a design, so a failure is allowed more: the square root of 4 + 2 ln(positions), which is 3.5 on the default grid.
 - A failing verdict comes with a warning if detecting the photons at the bounce limit would have made it pass, or would have brought it within sampling error of the target. That goes by the position that would then be dimmest, which needn't be the one that's dimmest now.
-- So that counts can't overflow, the grid is at most 1,000 by 1,000, and photons, bounces and the threshold are each at most a billion. A refractive index is from 1 to 10, and a roughness from 0 to 45 degrees.
+- So that counts can't overflow, the grid is at most 1,000 by 1,000, and photons, bounces, the threshold and the trigger are each at most a billion. A refractive index is from 1 to 10, and a roughness from 0 to 45 degrees.
+- A timed design is refused if a slice would launch fewer photons than `photons_per_event`, and gets a last warning if fewer than 30 times as many. `"timing": null` is refused, and isn't taken to mean an untimed design.
+- A slice is poorly timed if it has no resolution, or one above `resolution_ns`, or times fewer than `detected_percent` of events. That goes by the figures before they're rounded.
+- A difference that rounds to zero is shown as `0.000`, with no sign.
+- A run with no timed design keeps no photon's time, so its memory doesn't grow with `--photons`.
