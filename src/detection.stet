@@ -20,9 +20,13 @@ pub fn Target.is_met(self, signal: F64) -> Bool {
   @percent_detected_at(signal) >= @detected_percent
 }
 
+pub fn Target.percent_detected_at(self, signal: F64) -> F64 {
+  100.0 * chance_of_reaching(@threshold_photoelectrons, signal)
+}
+
 // An event's photoelectrons follow a Poisson distribution. Its terms are summed outward from the
 // largest, and relative to it, because exp(-signal) underflows for a bright event.
-pub fn Target.percent_detected_at(self, signal: F64) -> F64 {
+pub fn chance_of_reaching(threshold: Count, signal: F64) -> F64 {
   if signal == 0.0 { return 0.0 }
   negligible = 1e-30
   peak = signal.floor().to_int() else panic("a signal is a finite count")
@@ -31,7 +35,7 @@ pub fn Target.percent_detected_at(self, signal: F64) -> F64 {
   var count = peak, weight = 1.0
   while weight > negligible {
     all += weight
-    if count >= @threshold_photoelectrons { detected += weight }
+    if count >= threshold { detected += weight }
     count += 1
     weight *= signal / F64(count)
   }
@@ -41,10 +45,10 @@ pub fn Target.percent_detected_at(self, signal: F64) -> F64 {
     weight *= F64(count) / signal
     count -= 1
     all += weight
-    if count >= @threshold_photoelectrons { detected += weight }
+    if count >= threshold { detected += weight }
   }
 
-  100.0 * (detected / all)
+  detected / all
 }
 
 // The least signal that meets the target, found by bisection.
