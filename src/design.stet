@@ -1,12 +1,13 @@
 // Reads a builder's design from JSON, and refuses one that couldn't be built.
 import json { Json }
 import vectors { Axis }
-import ./detection { Target }
+import ./detection { Count, Target }
 import ./detector { Detector, Finish, Plastic, Roughness, Surface, Wrap }
 import ./geometry { Bar, Face, Millimeters, Patch, Span }
 import ./layout { Fraction, Layout, Misplaced, RefractiveIndex, Sensor }
+import ./readout { Jitter, Miswired, Readout, Resolution, Wiring }
 
-pub data Design { detector: Detector, target: Target }
+pub data Design { detector: Detector, target: Target, timing: Readout? = none }
 
 pub data Refusal { reason: Text }
 
@@ -17,6 +18,7 @@ data DesignFile is Json {
   faces: Map<Text, FinishEntry> = Map(),
   sensors: SensorEntries,
   target: Target,
+  timing: TimingEntry??,  // This tells a null from a field that's left out.
 }
 
 data FinishEntry {
@@ -36,6 +38,15 @@ data SensorEntry {
   coupling_index: RefractiveIndex = 1.465,  // silicone grease
 }
 
+data TimingEntry {
+  ends: Ends,
+  trigger_photoelectrons: Count,
+  resolution_ns: Resolution,
+  jitter_ns: Jitter = 0,
+}
+
+type Ends = List<End> where 1 <= it.size <= 2, "must list one or two ends"
+type End = List<Text> where not it.is_empty(), "must list at least one sensor"
 type SensorEntries = List<SensorEntry> where not it.is_empty(), "must list at least one sensor"
 type Name = Text where not it.is_blank(), "can't be blank"
 type Edges = [Millimeters; 2] where it[0] < it[1], "must be [from, to], with from below to"
@@ -54,7 +65,18 @@ pub fn read(source: Str) -> Design {
   sensors = file.sensors.map(entry => entry.sensor(file.bar))
   layout = Layout(file.bar, sensors) catch e { fail misplaced(e, file.bar) }
   detector = Detector { layout, plastic: file.plastic, finishes: file.finishes() }
-  Design { detector, target: file.target }
+  Design { detector, target: file.target, timing: file.readout() }
+}
+
+fn DesignFile.readout(self) -> Readout? {
+  given = try @timing
+  entry = given else fail Refusal { reason: "timing: can't be null" }
+  Readout {
+    wiring: Wiring(@sensors.map(sensor => sensor.name), entry.ends) catch e { fail miswired(e) },
+    trigger_photoelectrons: entry.trigger_photoelectrons,
+    resolution_ns: entry.resolution_ns,
+    jitter_ns: entry.jitter_ns,
+  }
 }
 
 fn DesignFile.finishes(self) -> [Finish; 6] {
@@ -108,6 +130,15 @@ fn misplaced(problem: Misplaced, bar: Bar) -> Refusal {
   }
 
   Refusal { reason }
+}
+
+fn miswired(problem: Miswired) -> Refusal {
+  reason = match problem {
+    :unknown(name) => "there's no sensor named \"{name}\""
+    :listed_twice(name) => "sensor \"{name}\" is listed twice"
+  }
+
+  Refusal { reason: "timing.ends: {reason}" }
 }
 
 fn describe(face: Face, bar: Bar) -> Text {

@@ -29,7 +29,7 @@ test "what a design gives is kept" {
   source = sample
     .replace("2000}", `2000, "refractive_index": 1.49, "decay_time_ns": 0.7}`)
     .replace("0.4}", `0.4, "coupling_index": 1}`)
-  Design { detector, target } = read(source)
+  Design { detector, target, .. } = read(source)
   expect detector.layout.bar == Bar { length_mm: 500, width_mm: 50, thickness_mm: 12.7 }
   expect detector.plastic
     == Plastic { absorption_length_mm: 2000, refractive_index: 1.49, decay_time_ns: 0.7 }
@@ -165,4 +165,69 @@ test "on every face, a sensor's edges are read along the axes that they name" {
   expect refusal(place, moved.replace("31", "501"))
     == "sensor \"b\" overhangs the {face.name} face,"
       + " where {first} is 0 to {width} mm and {second} is 0 to {height} mm"
+}
+
+const sample_timing =
+  `{"ends": [["b"], ["a"]], "trigger_photoelectrons": 7, "resolution_ns": 0.15, "jitter_ns": 0.05}`
+
+fn timed(timing: Str) -> Text {
+  sample.replace(`"target"`, "\"timing\": {timing}, \"target\"")
+}
+
+fn readout_with(original: Str, replacement: Str) -> Readout {
+  read(timed(sample_timing.replace(original, replacement))).timing else panic("it has timing")
+}
+
+fn timing_refusal(original: Str, replacement: Str) -> Text {
+  _ = readout_with(original, replacement) catch e { return e.reason }
+  "accepted"
+}
+
+test "timing is optional, and so is its jitter" {
+  expect read(sample).timing is none
+  given = readout_with("7", "8")
+  expect given.trigger_photoelectrons == 8 and given.resolution_ns == 0.15
+  expect given.jitter_ns == 0.05
+  expect readout_with(`, "jitter_ns": 0.05`, "").jitter_ns == 0
+}
+
+test "each sensor is wired to the end that lists it" {
+  cases: List<(Str, Size, List<Int?>)> = [
+    (`["b"], ["a"]`, 2, [1, 0]),
+    (`["b", "a"]`, 1, [0, 0]),
+    (`["b"]`, 1, [none, 0]),
+  ]
+  for (ends, end_count, end_of) in cases {
+    wiring = readout_with(`["b"], ["a"]`, ends).wiring
+    expect wiring.end_count == end_count and wiring.end_of == end_of
+  }
+}
+
+test "ends that can't be wired are refused" {
+  ends = `["b"], ["a"]`
+  expect timing_refusal(ends, each("", `["a"], ["b"], ["c"]`))
+    == "timing.ends: must list one or two ends"
+  expect timing_refusal(ends, `["a"], []`) == "timing.ends[1]: must list at least one sensor"
+  expect timing_refusal(ends, `["a"], ["B"]`) == `timing.ends: there's no sensor named "B"`
+  expect timing_refusal(ends, each(`["a", "a"]`, `["a"], ["b", "a"]`, `["a", "b", "a"]`))
+    == `timing.ends: sensor "a" is listed twice`
+  expect timing_refusal(ends, `"a", "b"`).starts_with("timing.ends[0]:")
+}
+
+test "a timing value is accepted up to its limit, and refused past it" {
+  (original, field, accepted, refused) = each(
+    ("7", "trigger_photoelectrons", ["1", "1000000000"], ["0", "1000000001", "1.5"]),
+    ("0.15", "resolution_ns", ["0.001", "1000000"], ["0", "-0.1", "0.1501"]),
+    ("0.05", "jitter_ns", ["0", "1000000.001"], ["-0.001", "0.0501", "null"]),
+  )
+  for value in accepted { expect timing_refusal(original, value) == "accepted" }
+  for value in refused {
+    expect timing_refusal(original, value).starts_with("timing.{field}:")
+  }
+}
+
+test "timing that's null, incomplete or misspelled is refused" {
+  expect timing_refusal(sample_timing, "null") == "timing: can't be null"
+  expect timing_refusal(`, "resolution_ns": 0.15`, "") == "timing.resolution_ns: is needed"
+  expect timing_refusal("jitter_ns", "jitter").starts_with("timing.jitter:")
 }

@@ -4,7 +4,7 @@ import io
 import system
 import ./design { Design }
 import ./report
-import ./study { Study }
+import ./study { Study, least_photons }
 import ./survey { Plan }
 
 // Follows light through a wrapped scintillator bar, and says whether a design meets its target.
@@ -26,9 +26,18 @@ const exit_output_lost = 3
 
 data Unusable { message: Text }
 
-fn load(file: cli.File) -> Design {
+fn load(file: cli.File, plan: Plan) -> Design {
   source = io.read_text(file.path()) catch e { fail Unusable { message: "{e.unquoted()}" } }
-  design.read(source) catch e { fail Unusable { message: "{file}: {e.reason}" } }
+  loaded = design.read(source) catch e { fail Unusable { message: "{file}: {e.reason}" } }
+  least = least_photons(loaded, plan.across)
+  if plan.photons < least {
+    fail Unusable {
+      message: "{file}: timing needs each slice to launch a whole event's photons."
+        + " Raise --photons to at least {least}.",
+    }
+  }
+
+  loaded
 }
 
 // Returns the output, and whether every design passed.
@@ -42,12 +51,12 @@ fn run(command: Command) -> (Text, Bool) {
 
   match command {
     :report(file, plan) => {
-      study = Study.run(load(file), plan)
+      study = Study.run(load(file, plan), plan)
       (report.full(study), study.verdict.passes)
     }
     :compare(files, plan) => {
       // All are read first, so that a mistake in the last is found without a wait.
-      designs = files.map(load)
+      designs = files.map(file => load(file, plan))
       candidates = List.filled_by(files.size, at => report.Candidate {
         name: "{files[at]}",
         study: Study.run(designs[at], plan),

@@ -1,4 +1,5 @@
 // These tests run the real main on a simulated machine.
+import json
 import server/scenarios { CommandResult, run_command, start_command, write_file }
 import ./geometry { Face }
 import ./printed { section }
@@ -424,5 +425,62 @@ test "designs that detect nothing are too close to rank" with scenarios {
 
           """,
       }
+  })
+}
+
+const untimed_bar = `
+  {
+    "bar": {"length_mm": 600, "width_mm": 20, "thickness_mm": 10},
+    "plastic": {"absorption_length_mm": 2100},
+    "finish": {"surface": "polished", "wrap": "foil"},
+    "sensors": [
+      {"name": "near", "face": "left", "efficiency": 0.4},
+      {"name": "far", "face": "right", "efficiency": 0.4}
+    ],
+    "target": {"photons_per_event": 500, "threshold_photoelectrons": 10, "detected_percent": 99}
+  }
+  `
+
+fn timed(
+  source: Str,
+  trigger: Int,
+  resolution: F64,
+  jitter: F64? = none,
+  ends: List<List<Text>> = [["near"], ["far"]],
+) -> Text {
+  var fields = "\"ends\": {json.encode(ends)}, \"trigger_photoelectrons\": {trigger}"
+  fields += ", \"resolution_ns\": {resolution}"
+  if jitter is some(given) { fields += ", \"jitter_ns\": {given}" }
+  source.replace(`"target"`, `"timing": {` + fields + `}, "target"`)
+}
+
+fn timed_bar() -> Text {
+  timed(untimed_bar, trigger: 3, resolution: 0.25, jitter: 0.05)
+}
+
+test "a sensor that's wired to both ends is refused by name" with scenarios {
+  with_tool(() => {
+    write_file("twice.json", timed_bar().replace(`["far"]`, `["far", "near"]`))
+    expect run_command("report twice.json --photons 500 --along 1 --across 1") == CommandResult {
+      exit_code: 2,
+      stderr: "scintillator: twice.json: timing.ends: sensor \"near\" is listed twice\n",
+    }
+  })
+}
+
+test "a timed design with too few photons is refused, with the least that would do" with scenarios {
+  command = each("report bar.json", "compare untimed.json bar.json")
+  (across, least) = each((3, 167), (2, 250))
+  with_tool(() => {
+    write_file("untimed.json", untimed_bar)
+    write_file("bar.json", timed_bar())
+    grid = "--along 2 --across {across}"
+    expect run_command("{command} --photons {least - 1} {grid}") == CommandResult {
+      exit_code: 2,
+      stderr: "scintillator: bar.json: timing needs each slice to launch a whole event's photons."
+        + " Raise --photons to at least {least}.\n",
+    }
+
+    expect run_command("{command} --photons {least} {grid}").stderr == ""
   })
 }

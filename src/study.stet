@@ -2,7 +2,7 @@
 import ./design { Design }
 import ./detection { Target }
 import ./regions { Region }
-import ./survey { Plan, Survey }
+import ./survey { Divisions, PhotonCount, Plan, Survey }
 import ./tally { Tally }
 import ./verdict { Brightness, Verdict }
 
@@ -35,6 +35,12 @@ pub type Study {
 spec fn meets(target: Target, cell: Tally) -> Bool {
   target.percent_detected_at(target.signal(cell.detected(), cell.launched))
     >= target.detected_percent
+}
+
+// The least `--photons` that a design can be run with. In a timed design, a slice has to launch a
+// whole event's photons, or each one that's detected would stand for several photoelectrons.
+pub fn least_photons(design: Design, across: Divisions) -> PhotonCount {
+  if design.timing is none { 1 } else { design.target.photons_per_event.ceil_div(across) }
 }
 
 pub fn Study.run(design: Design, plan: Plan) -> Study uses nothing {
