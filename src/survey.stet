@@ -2,9 +2,13 @@
 import cli
 import parallel
 import random
+import ./detection { Target }
 import ./detector { Detector }
-import ./geometry { Extent }
+import ./firing { Firing }
+import ./geometry { Bar, Extent }
 import ./photon { Loss, Tracer }
+import ./readout { Readout, Wiring }
+import ./sample { Sample }
 import ./tally { Tally }
 
 // These limits let an Int number every photon of a survey.
@@ -33,6 +37,13 @@ pub fn Ruler.middle(self, step: Int) -> F64 { (@edge(step) + @edge(step + 1)) / 
 // is tested at its middle. Cells are numbered slice by slice.
 pub data Grid { along: Ruler, across: Ruler }
 
+fn Grid.new(bar: Bar, plan: Plan) -> Grid {
+  Grid {
+    along: Ruler { extent: bar.length_mm, steps: plan.along },
+    across: Ruler { extent: bar.width_mm, steps: plan.across },
+  }
+}
+
 pub fn Grid.position(self, cell: Int) -> (F64, F64) {
   (@along.middle(cell / @across.steps), @across.middle(cell % @across.steps))
 }
@@ -41,6 +52,7 @@ pub type Survey {
   pub readonly grid: Grid,
   pub readonly photons: PhotonCount,
   pub readonly cells: List<Tally>,
+  pub readonly firings: List<List<Firing>> = [],  // each slice's ends, if the design is timed
 }
   // No position is skipped, and none of its photons is dropped or counted twice.
   claim @cells.size == @grid.along.steps * @grid.across.steps
@@ -49,14 +61,29 @@ pub type Survey {
 pub fn run(detector: Detector, plan: Plan) -> Survey {
   claim result.photons == plan.photons and result.cells.size == plan.along * plan.across
 
-  bar = detector.layout.bar
-  grid = Grid {
-    along: Ruler { extent: bar.length_mm, steps: plan.along },
-    across: Ruler { extent: bar.width_mm, steps: plan.across },
+  grid = Grid(detector.layout.bar, plan)
+  cells = parallel.filled_by(plan.along * plan.across, cell => {
+    flash(detector, plan, grid, cell, wiring: none).tally
+  })
+
+  Survey { grid, photons: plan.photons, cells }
+}
+
+// This takes the slices in turn, so that it only ever holds one slice's arrival times.
+pub fn run_timed(detector: Detector, plan: Plan, target: Target, readout: Readout) -> Survey {
+  grid = Grid(detector.layout.bar, plan)
+  wiring = some(readout.wiring)
+  var cells = List<Tally>(), firings = List<List<Firing>>()
+  for slice in 0..plan.along {
+    samples = parallel.filled_by(plan.across, step => {
+      flash(detector, plan, grid, slice * plan.across + step, wiring)
+    })
+
+    cells += samples.map(sample => sample.tally)
+    firings.push(pooled(samples, detector, wiring).firings(target, readout))
   }
 
-  cells = parallel.filled_by(plan.along * plan.across, cell => flash(detector, plan, grid, cell))
-  Survey { grid, photons: plan.photons, cells }
+  Survey { grid, photons: plan.photons, cells, firings }
 }
 
 // This mustn't depend on the number of cores, or sums of floats would differ between machines.
@@ -64,33 +91,41 @@ const batch_count = 16
 
 fn batch_start(photons: PhotonCount, batch: Int) -> Int { photons * batch / batch_count }
 
-fn flash(detector: Detector, plan: Plan, grid: Grid, cell: Int) -> Tally {
-  claim result.launched == plan.photons
+fn flash(detector: Detector, plan: Plan, grid: Grid, cell: Int, wiring: Wiring?) -> Sample {
+  claim result.tally.launched == plan.photons
 
-  batches = parallel.filled_by(batch_count, batch => run_batch(detector, plan, grid, cell, batch))
-  var total = Tally(detector.layout.sensors.size)
-  for done, batch in batches {
-    invariant total.launched == batch_start(plan.photons, done)
+  batches =
+    parallel.filled_by(batch_count, batch => run_batch(detector, plan, grid, cell, batch, wiring))
+  pooled(batches, detector, wiring)
+}
 
-    total.merge(batch)
-  }
-
+fn pooled(take samples: List<Sample>, detector: Detector, wiring: Wiring?) -> Sample {
+  var total = Sample(detector.layout.sensors.size, wiring)
+  for sample in take samples { total.merge(sample) }
   total
 }
 
-fn run_batch(detector: Detector, plan: Plan, grid: Grid, cell: Int, batch: Int) -> Tally {
-  claim result.launched == batch_start(plan.photons, batch + 1) - batch_start(plan.photons, batch)
+fn run_batch(
+  detector: Detector,
+  plan: Plan,
+  grid: Grid,
+  cell: Int,
+  batch: Int,
+  wiring: Wiring?,
+) -> Sample {
+  claim result.tally.launched
+    == batch_start(plan.photons, batch + 1) - batch_start(plan.photons, batch)
 
   tracer = Tracer(detector)
   (x, y) = grid.position(cell)
-  var tally = Tally(detector.layout.sensors.size)
+  var sample = Sample(detector.layout.sensors.size, wiring)
   for number in batch_start(plan.photons, batch)..batch_start(plan.photons, batch + 1) {
     // With a stream for each photon, designs that are compared start from the same photons.
     var rng = random.stream(plan.seed, cell * plan.photons + number)
-    tally.record(tracer.trace(x, y, plan.bounce_limit, edit rng))
+    sample.record(tracer.trace(x, y, plan.bounce_limit, edit rng), wiring)
   }
 
-  tally
+  sample
 }
 
 // Each photon of the parts is in the total once, and under the same fate.

@@ -62,3 +62,55 @@ test "the seed decides the result" {
   expect run(two_ended(), plan) == run(two_ended(), plan)
   expect run(two_ended(), plan) != run(two_ended(), Plan { ..plan, seed: 2 })
 }
+
+const target = Target { photons_per_event: 20, threshold_photoelectrons: 1, detected_percent: 50.0 }
+
+fn any_ends() -> List<List<Text>> {
+  choices: List<List<List<Text>>> = [
+    [["left"], ["right"]],
+    [["right"], ["left"]],
+    [["right", "left"]],
+    [["right"]],
+  ]
+  each(choices)
+}
+
+fn readout(ends: [List<Text>]) -> Readout {
+  wiring = Wiring(["left", "right"], ends)
+  Readout { wiring, trigger_photoelectrons: 2, resolution_ns: 1, jitter_ns: 0 }
+}
+
+test "timing changes no position's tally" (photons: Dozens, along: Few, across: Few, seed: Int) {
+  plan = Plan { photons: 4 * photons, along, across, bounce_limit: 20, seed }
+  timed = run_timed(two_ended(), plan, target, readout(any_ends()))
+  expect Survey { ..timed, firings: [] } == run(two_ended(), plan)
+}
+
+test "an end fires by its own sensors' photons in the slice, each taken once" (
+  photons: Dozens,
+  along: Few,
+  across: Few,
+  seed: Int,
+) {
+  ends = any_ends()
+  survey = run_timed(two_ended(), Plan { photons, along, across, seed }, target, readout(ends))
+  tracer = Tracer(two_ended())
+  expected = List.filled_by(along, slice => {
+    fates = List.filled_by(across * photons, number => {
+      (x, y) = ((120 * slice + 60) / along, (60 * (number / photons) + 30) / across)
+      var rng = random.stream(seed, slice * across * photons + number)
+      tracer.trace(F64(x), F64(y), 10_000, edit rng)
+    })
+
+    ends.map(names => {
+      times = fates.filter_map(fate => {
+        :detected(sensor, time) = fate else return none
+        if names.has(["left", "right"][sensor]) { time } else { none }
+      })
+
+      Firing(times, fates.size, target, 2)
+    })
+  })
+
+  expect survey.firings == expected
+}
