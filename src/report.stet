@@ -2,19 +2,22 @@
 import printf
 import unicode { Align }
 import ./photon { Loss }
+import ./readout { Readout }
 import ./regions { Run }
 import ./study { Doubt, Study }
 import ./survey { Plan, Ruler }
 import ./tally { Tally }
+import ./timing
 
 const graph_width = 30
 
 pub fn full(study: Study) -> Text uses nothing {
   var sections: List<Text> = [heading(study), light(study)]
   for sensor in 0..study.design.detector.layout.sensors.size {
-    sections.push(timing(study, sensor))
+    sections.push(arrival_times(study, sensor))
   }
 
+  if study.design.timing is some(readout) { sections.push(event_timing(study, readout)) }
   sections += [fates(study), dim_regions(study), conclusion(study)]
   sections.join("\n")
 }
@@ -149,7 +152,7 @@ fn light(study: Study) -> Text {
   )
 }
 
-fn timing(study: Study, sensor: Size) -> Text {
+fn arrival_times(study: Study, sensor: Size) -> Text {
   along = study.survey.grid.along
   var rows: List<List<Text>> = [["x mm", "photoelectrons", "sample", "first", "mean", "spread"]]
   for slice in 0..along.steps {
@@ -166,6 +169,39 @@ fn timing(study: Study, sensor: Size) -> Text {
 
   name = printf.replace_control_chars(study.design.detector.layout.sensors[sensor].name)
   section("Arrival times at sensor \"{name}\", in ns", unicode.format_table(rows, [Align.right; 6]))
+}
+
+fn event_timing(study: Study, readout: Readout) -> Text {
+  along = study.survey.grid.along
+  position_errors = timing.position_errors(study.timings, along)
+  var rows: List<List<Text>> = [
+    ["x mm", "events timed", "time ns", "resolution ns", "difference ns", "position mm"],
+  ]
+  for slice, figures in study.timings {
+    rows.push([
+      millimeters(along.middle(slice)),
+      percent_beside(figures.percent_timed, study.design.target.detected_percent),
+      nanoseconds(figures.time_ns),
+      resolution(figures.resolution_ns, readout),
+      nanoseconds(figures.difference_ns),
+      position_errors[slice]?.to_fixed(1) else "-",
+      if study.verdict.is_poorly_timed[slice] { "*" } else { "" },
+    ])
+  }
+
+  section(
+    "Event timing at a trigger of {readout.trigger_photoelectrons} (* is poorly timed)",
+    unicode.format_table(rows, [Align.right; 6]),
+  )
+}
+
+fn nanoseconds(time: F64?) -> Text { time?.round_to(3).to_fixed(3) else "-" }
+
+expect nanoseconds(-0.0004) == "0.000"
+
+fn resolution(reached: F64?, readout: Readout) -> Text {
+  figure = reached else return "-"
+  on_its_side(figure, 3, shown => shown <= F64(readout.resolution_ns))
 }
 
 table describe(loss: Loss) -> Str {
@@ -219,6 +255,7 @@ fn stretch(run: Run, ruler: Ruler) -> Text {
 table warning(doubt: Doubt) -> Str {
   :close_call   => "This is within sampling error of the target. Raise --photons to be sure."
   :bounce_limit => "The photons at the bounce limit could make up the shortfall. Raise --bounce-limit."
+  :rough_timing => "The timing figures are rough. Raise --photons to be sure."
 }
 
 fn conclusion(study: Study) -> Text {
@@ -231,8 +268,16 @@ fn conclusion(study: Study) -> Text {
       + " {target.threshold_photoelectrons}, which takes {target.needed_signal().to_fixed(1)} photoelectrons on average.\n"
       + "The dimmest position, x={millimeters(x)} y={millimeters(y)} mm,"
       + " gives {study.signal(dimmest).to_fixed(1)} and detects {events_detected(study, dimmest)}.\n"
+      + timing_conclusion(study)
       + study.doubts().map(warning).join("\n"),
   )
+}
+
+fn timing_conclusion(study: Study) -> Text {
+  readout = study.design.timing else return ""
+  marks = study.verdict.is_poorly_timed
+  "The timing target is {readout.resolution_ns.text().without_trailing_zeros()} ns."
+    + " Poorly timed slices: {marks.count(is_poor => is_poor)} of {marks.size}.\n"
 }
 
 fn outcome(study: Study) -> Str {
@@ -243,14 +288,18 @@ fn events_detected(study: Study, cell: Tally) -> Text {
   percent_beside(study.percent_detected(cell), study.design.target.detected_percent)
 }
 
-// Shows more than two places if rounding would put the number on the wrong side of the target.
-fn percent_beside(percent: F64, target: F64) -> Text {
-  for places in 2..=12 {
-    rounded = percent.round_to(places)
-    if (rounded >= target) == (percent >= target) { return "{rounded.to_fixed(places)}%" }
+// Shows more places than usual if rounding would put the figure on the wrong side of its target.
+fn on_its_side(figure: F64, usual_places: Size, meets: fn(F64) -> Bool) -> Text {
+  for places in usual_places..=12 {
+    rounded = figure.round_to(places)
+    if meets(rounded) == meets(figure) { return rounded.to_fixed(places) }
   }
 
-  "{percent}%"
+  "{figure}"
+}
+
+fn percent_beside(percent: F64, target: F64) -> Text {
+  on_its_side(percent, 2, shown => shown >= target) + "%"
 }
 
 expect percent_beside(98.9996, 99.0) == "98.9996%"

@@ -4,12 +4,14 @@ import ./detection { Target }
 import ./regions { Region }
 import ./survey { Divisions, PhotonCount, Plan, Survey }
 import ./tally { Tally }
+import ./timing { SliceTiming }
 import ./verdict { Brightness, Verdict }
 
 pub type Study {
   pub readonly design: Design,
   pub readonly plan: Plan,
   pub readonly survey: Survey,
+  pub readonly timings: List<SliceTiming>,  // for each slice, if the design is timed
   pub readonly verdict: Verdict,
 }
   // The survey is the one that the plan asks for, and it spans the design's bar.
@@ -18,8 +20,10 @@ pub type Study {
   claim @survey.grid.along.extent == @design.detector.layout.bar.length_mm
   claim @survey.grid.across.extent == @design.detector.layout.bar.width_mm
 
-  // A design passes exactly when every position that was surveyed meets its target.
-  claim @verdict.passes == every cell in @survey.cells { meets(@design.target, cell) }
+  // A design passes exactly when every position that was surveyed meets its target, and no slice
+  // is poorly timed.
+  claim @verdict.has_enough_light() == every cell in @survey.cells { meets(@design.target, cell) }
+  claim @verdict.passes == (@verdict.has_enough_light() and not @verdict.is_poorly_timed.has(true))
 
   // A position is marked as dim exactly when its own photons miss the target.
   claim @verdict.is_dim.size == @survey.cells.size
@@ -46,13 +50,25 @@ pub fn least_photons(design: Design, across: Divisions) -> PhotonCount {
 pub fn Study.run(design: Design, plan: Plan) -> Study uses nothing {
   claim identical(result.design, design) and result.plan == plan
 
-  surveyed = survey.run(design.detector, plan)
+  surveyed = match design.timing {
+    some(readout) => survey.run_timed(design.detector, plan, design.target, readout)
+    none => survey.run(design.detector, plan)
+  }
+
+  var timings = List<SliceTiming>(), is_poorly_timed = List<Bool>()
+  if design.timing is some(readout) {
+    timings = surveyed.firings.map(ends => SliceTiming(ends, readout.jitter_ns))
+    is_poorly_timed =
+      timings.map(slice => not slice.meets(readout.resolution_ns, design.target.detected_percent))
+  }
+
   detected = surveyed.cells.map(cell => cell.detected())
   Study {
     design,
     plan,
     survey: surveyed,
-    verdict: verdict.judge(detected, plan.photons, design.target),
+    timings,
+    verdict: verdict.judge(detected, plan.photons, design.target, is_poorly_timed),
   }
 }
 
@@ -85,19 +101,32 @@ pub fn Study.dim_regions(self) -> List<Region> {
   }
 
   // A builder is never told that a design fails without being told where.
-  claim result.is_empty() == @verdict.passes
+  claim @verdict.passes == (result.is_empty() and not @verdict.is_poorly_timed.has(true))
 
   regions.find(@verdict.is_dim, @plan.along, @plan.across)
 }
 
 // A reason that a longer run might reach the other verdict.
-pub type Doubt = close_call | bounce_limit
+pub type Doubt = close_call | bounce_limit | rough_timing
+
+// The timing figures are rough unless a slice launches this many events' photons.
+const smooth_timing_events = 30
 
 pub fn Study.doubts(self) -> List<Doubt> {
+  var doubts = @light_doubts()
+  wanted = smooth_timing_events * @design.target.photons_per_event
+  if @design.timing is not none and @plan.photons * @plan.across < wanted {
+    doubts.push(:rough_timing)
+  }
+
+  doubts
+}
+
+fn Study.light_doubts(self) -> List<Doubt> {
   var doubts = List<Doubt>()
   is_close = @is_close_call(@dimmest().detected())
   if is_close { doubts.push(:close_call) }
-  if @verdict.passes { return doubts }
+  if @verdict.has_enough_light() { return doubts }
 
   // The photons at the bounce limit may make up the whole shortfall, or the part that luck can't.
   counts = @survey.cells.map(cell => Size(cell.detected() + cell.at_bounce_limit))

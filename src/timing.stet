@@ -1,7 +1,8 @@
 // Combines the ends' firings into the figures that say how well each slice's events are timed.
 import math
+import ./detection { Percent }
 import ./firing { Firing }
-import ./readout { Jitter }
+import ./readout { Jitter, Resolution }
 import ./survey { Ruler }
 
 // A figure is none if it lacks something that it needs.
@@ -27,6 +28,10 @@ pub fn SliceTiming.new(ends: [Firing], jitter_ns: Jitter) -> SliceTiming {
       / count,
     difference_ns: if times is [first, second] { first.mean - second.mean } else { none },
   }
+}
+
+pub fn SliceTiming.meets(self, resolution_ns: Resolution, percent: Percent) -> Bool {
+  @resolution_ns is some(reached) and reached <= F64(resolution_ns) and @percent_timed >= percent
 }
 
 // How well each slice's difference locates a particle, in millimeters.

@@ -1,14 +1,23 @@
-// Judges a design by the photons that were detected from each tested position.
+// Judges a design by the photons that were detected from each tested position, and by its timing.
 import ./detection { Count, Target }
 import ./survey { PhotonCount }
 
 pub type Verdict {
   pub readonly is_dim: List<Bool>,  // for each position, whether it misses the target
   pub readonly dimmest: Size,
+  pub readonly is_poorly_timed: List<Bool> = [],  // for each slice, if the design is timed
   pub readonly passes: Bool,
 }
 
-pub fn judge(detected: [Size], photons: PhotonCount, target: Target) -> Verdict {
+// Whether the design would pass if it had no timing.
+pub fn Verdict.has_enough_light(self) -> Bool { not @is_dim.has(true) }
+
+pub fn judge(
+  detected: [Size],
+  photons: PhotonCount,
+  target: Target,
+  is_poorly_timed: [Bool] = [],
+) -> Verdict {
   require not detected.is_empty()
   claim result.is_dim.size == detected.size and result.dimmest < detected.size
   claim every count in detected { detected[result.dimmest] <= count }
@@ -17,7 +26,9 @@ pub fn judge(detected: [Size], photons: PhotonCount, target: Target) -> Verdict 
     result.is_dim[at] == not target.is_met(target.signal(count, photons))
   }
 
-  claim result.passes == every at in 0..detected.size { not result.is_dim[at] }
+  claim result.is_poorly_timed == is_poorly_timed
+  claim result.has_enough_light() == every at in 0..detected.size { not result.is_dim[at] }
+  claim result.passes == (result.has_enough_light() and not is_poorly_timed.has(true))
 
   // A design passes only if its dimmest position meets the target.
   claim if result.passes {
@@ -30,7 +41,8 @@ pub fn judge(detected: [Size], photons: PhotonCount, target: Target) -> Verdict 
 
   is_dim = detected.map(count => not target.is_met(target.signal(count, photons)))
   dimmest = detected.find_min_by(count => count) else panic("there's at least one position")
-  Verdict { is_dim, dimmest, passes: not is_dim.has(true) }
+  passes = not is_dim.has(true) and not is_poorly_timed.has(true)
+  Verdict { is_dim, dimmest, is_poorly_timed, passes }
 }
 
 // Whether luck could have put the dimmest position's count on its side of the target. A false pass

@@ -69,3 +69,10 @@ test "with one position, a gap that's right at the limit is too close, however l
   expect is_too_close(brightness(200_020_000, per_event), lower, 1)
   expect not is_too_close(brightness(200_020_001, per_event), lower, 1)
 }
+
+test "one poorly timed slice fails a design that has enough light, and good timing saves no other" {
+  expect judge([9000], 10_000, target, [false, false]).passes
+  late = judge([9000], 10_000, target, [false, true])
+  expect late.has_enough_light() and not late.passes
+  expect not judge([299], 10_000, target, [false, false]).passes
+}
