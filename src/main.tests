@@ -749,3 +749,83 @@ test "slices with too few photons have no figures, and are left out of the slope
     }
   })
 }
+
+// Writes a speck whose light all arrives at once at its one end, so its resolution is its jitter.
+fn write_speck(name: Str, photons_per_event: Int, trigger: Int, resolution: F64) {
+  speck = ideal()
+    .replace(
+      `10, "width_mm": 10, "thickness_mm": 10`,
+      `0.01, "width_mm": 0.01, "thickness_mm": 0.01`,
+    )
+    .replace(`"plastic": {`, `"plastic": {"decay_time_ns": 0, `)
+    .replace(`event": 3`, "event\": {photons_per_event}")
+    .replace(`percent": 90`, `percent": 87.534`)
+  every_sensor: List<Text> = Face.all.map(face => "{face.name}")
+  write_file(name, timed(speck, trigger, resolution, jitter: 0.1, ends: [every_sensor]))
+}
+
+test "a comparison ranks by the verdict with timing, and shows each design's timing"
+    with scenarios {
+  with_tool(() => {
+    write_speck("never.json", 5, trigger: 12, resolution: 0.2)
+    write_speck("seldom.json", 5, trigger: 11, resolution: 0.2)
+    write_speck("jittery.json", 20, trigger: 3, resolution: 0.099)
+    write_speck("enough.json", 5, trigger: 3, resolution: 0.2)
+    expect run_command(
+      "compare never.json seldom.json jittery.json enough.json --photons 599 --along 1 --across 1"
+    )
+      == CommandResult {
+        exit_code: 1,
+        stdout: """
+          Designs tested at 1 x 1 positions with 599 photons each (seed 1)
+            design        verdict  collected  mean p.e.  dimmest p.e.  events detected  spread ns  at bounce limit  events timed  resolution ns
+            enough.json   PASS       100.00%        5.0           5.0           99.33%       0.00                0       87.535%          0.100
+            jittery.json  FAIL       100.00%       20.0          20.0          100.00%       0.00                0       100.00%          0.100
+            never.json    FAIL       100.00%        5.0           5.0           99.33%       0.00                0         0.55%              -
+            seldom.json   FAIL       100.00%        5.0           5.0           99.33%       0.00                0         1.37%          0.100
+            jittery.json: The timing figures are rough. Raise --photons to be sure.
+            never.json and seldom.json are too close to rank. Raise --photons to be sure.
+
+          """,
+      }
+  })
+}
+
+test "among timed designs, an untimed one has dashes, and the bounce limit only goes by light"
+    with scenarios {
+  with_tool(() => {
+    mirrored = untimed_bar.replace("foil", "mirror_film")
+    write_file("strict.json", timed(mirrored, trigger: 3, resolution: 0.1))
+    write_file("untimed.json", untimed_bar.replace("foil", "black_paper"))
+    write_file("bar.json", timed_bar())
+    expect run_command(
+      "compare strict.json untimed.json bar.json --photons 2000 --along 3 --across 1 --bounce-limit 60"
+    )
+      == CommandResult {
+        exit_code: 1,
+        stdout: """
+          Designs tested at 3 x 1 positions with 2,000 photons each (seed 1)
+            design        verdict  collected  mean p.e.  dimmest p.e.  events detected  spread ns  at bounce limit  events timed  resolution ns
+            bar.json      PASS        35.73%       70.4          69.3          100.00%       2.38              329       100.00%          0.179
+            untimed.json  PASS        33.12%       66.3          65.3          100.00%       2.37              118             -              -
+            strict.json   FAIL        39.95%       78.7          75.3          100.00%       2.34             1781       100.00%          0.175
+            bar.json: The timing figures are rough. Raise --photons to be sure.
+            strict.json: The timing figures are rough. Raise --photons to be sure.
+            bar.json and untimed.json are too close to rank. Raise --photons to be sure.
+
+          """,
+      }
+  })
+}
+
+test "a resolution that only just misses its target isn't rounded down to it" with scenarios {
+  with_tool(() => {
+    // Its photons' paths differ by about a micrometer, which adds a trace to the jitter.
+    write_speck("speck", 5, trigger: 3, resolution: 0.1)
+    options = "--photons 600 --along 1 --across 1"
+    expect section(run_command("report speck {options}").stdout, "Event timing")[1]
+      == "0.005 87.535% 0.000 0.1000000002 - - *"
+    expect section(run_command("compare speck {options}").stdout, "Designs")[1]
+      .ends_with(" 87.535% 0.1000000002")
+  })
+}

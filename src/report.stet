@@ -76,10 +76,15 @@ pub fn comparison(candidates: [Candidate], plan: Plan) -> Text uses nothing {
       "at bounce limit",
     ],
   ]
+  is_any_timed = candidates.any(candidate => candidate.study.design.timing is not none)
+  if is_any_timed { rows[0] += ["events timed", "resolution ns"] }
+
   var warnings = ""
   ranking = ranked(candidates, plan)
   for candidate in ranking {
-    rows.push(candidate.row())
+    var row = candidate.row()
+    if is_any_timed { row += worst_timing(candidate.study) }
+    rows.push(row)
     for doubt in candidate.study.doubts() {
       warnings += "{candidate.shown_name()}: {warning(doubt)}\n"
     }
@@ -90,7 +95,7 @@ pub fn comparison(candidates: [Candidate], plan: Plan) -> Text uses nothing {
       + " are too close to rank. Raise --photons to be sure.\n"
   }
 
-  alignments: List<Align> = [:left, :left] + List.filled(6, Align.right)
+  alignments: List<Align> = [:left, :left] + List.filled(rows[0].size - 2, Align.right)
   section("Designs {coverage(plan)}", unicode.format_table(rows, alignments) + warnings)
 }
 
@@ -109,6 +114,14 @@ fn Candidate.row(self) -> List<Text> {
     widest?.spread.to_fixed(2) else "-",
     "{total.at_bounce_limit}",
   ]
+}
+
+fn worst_timing(study: Study) -> List<Text> {
+  readout = study.design.timing else return ["-", "-"]
+  lowest = study.timings.map(slice => slice.percent_timed).min() else panic("a grid has a slice")
+  resolutions = study.timings.filter_map(slice => slice.resolution_ns)
+  worst = if resolutions.size == study.timings.size { resolutions.max() } else { none }
+  [percent_beside(lowest, study.design.target.detected_percent), resolution(worst, readout)]
 }
 
 fn heading(study: Study) -> Text {
