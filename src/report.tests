@@ -1,4 +1,5 @@
 // These tests work out every printed figure again, from a plain list of each photon's fate.
+import json
 import math
 import random
 import ./design { Design }
@@ -280,4 +281,153 @@ test "a comparison is each design's own row and warnings, and then the close pai
   }
 
   expect printed.section(comparison(candidates, plan), "Designs")[1..] == rows + warnings + pairs
+}
+
+type Ends = lid_alone | together | end_then_lid | lid_then_end
+
+// `lopsided` with timing. The command refuses a run whose slices launch less than an event.
+data TimedRun { run: SmallRun, ends: Ends, trigger: Few, resolution_ns: Few, percent: Dozens }
+  where run.photons * run.across >= 10
+
+fn TimedRun.sensors(self) -> List<List<Int>> {
+  match @ends {
+    :lid_alone => [[1]]
+    :together => [[1, 0]]
+    :end_then_lid => [[0], [1]]
+    :lid_then_end => [[1], [0]]
+  }
+}
+
+fn TimedRun.study(self) -> Study {
+  names = @sensors().map(end => end.map(sensor => ["end", "lid"][sensor]))
+  fields = "\"ends\": {json.encode(names)}, \"trigger_photoelectrons\": {@trigger},"
+    + " \"resolution_ns\": {@resolution_ns}, \"jitter_ns\": 0.5"
+  source = lopsided.replace(`percent": 90`, "percent\": {@percent}}, \"timing\": \{{fields}")
+  Study.run(design.read(source), @run.plan())
+}
+
+fn at_least(count: Int, expected: F64) -> F64 {
+  var short = 0.0
+  for fewer in 0..count { short += expected.powi(fewer) / F64(fewer + 1).gamma() }
+  1.0 - short * (-expected).exp()
+}
+
+data PlainSlice { x: Int, percent: F64, time: F64?, resolution: F64?, difference: F64?, blur: F64? }
+
+fn TimedRun.slice(self, flashes: [Flash]) -> PlainSlice {
+  fates = all_fates(flashes)
+  var percent = 100.0, known = List<(F64, F64)>()
+  for end in @sensors() {
+    times = end.flat_map(sensor => times_at(sensor, fates)).sorted()
+    fired = List.filled_by(times.size + 1, n => at_least(@trigger, 10.0 * F64(n) / F64(fates.size)))
+    chance = fired[times.size]
+    percent *= chance
+    if times.size < 2 or chance < 0.01 { continue }
+    weights = List.filled_by(times.size, at => (fired[at + 1] - fired[at]) / chance)
+    middle = math.dot(weights, times)
+    variance = math.dot(weights, times.map(time => time * time)) - middle * middle
+    known.push((middle, (variance + 0.25).sqrt()))
+  }
+
+  blank = PlainSlice {
+    x: flashes[0].x,
+    percent,
+    time: none,
+    resolution: none,
+    difference: none,
+    blur: none,
+  }
+
+  match known {
+    [(time, width)] if @sensors().size == 1 => PlainSlice { ..blank, time, resolution: width }
+    [(t1, r1), (t2, r2)] => PlainSlice {
+      ..blank,
+      time: (t1 + t2) / 2.0,
+      resolution: r1.hypot(r2) / 2.0,
+      difference: t1 - t2,
+      blur: r1.hypot(r2),
+    }
+    else => blank
+  }
+}
+
+fn TimedRun.slices(self) -> List<PlainSlice> {
+  flashes = @run.flashes()
+  flashes.chunks(@run.across).map(slice => @slice(slice))
+}
+
+fn TimedRun.is_poor(self, slice: PlainSlice) -> Bool {
+  (slice.resolution else return true) > F64(@resolution_ns) or slice.percent < F64(@percent)
+}
+
+fn fitted_slope(slices: [PlainSlice]) -> F64? {
+  points = slices.filter_map(slice => slice.difference.map(y => (F64(slice.x), y)))
+  if points.size < 2 { return none }
+  (xs, ys) = (points.map(point => point.0), points.map(point => point.1))
+  (math.dot(xs, ys) - mean(xs) * math.sum(ys)) / (math.dot(xs, xs) - mean(xs) * math.sum(xs))
+}
+
+// Expects the word to be the figure, to all the places that it shows.
+fn expect_shown(word: Str, figure: F64?) {
+  number = word.trim_suffix("%")
+  expect number == (figure?.round_to(places(number)).to_fixed(places(number)) else "-")
+}
+
+fn places(number: Str) -> Size { number.cut('.').1?.size else 0 }
+
+test "the timing table has each slice's own figures, and marks the poor ones" (timed: TimedRun) {
+  slices = timed.slices()
+  slope = fitted_slope(slices)
+  rows = printed.section(full(timed.study()), "Event timing at a trigger of {timed.trigger} ")
+  expect rows.size == slices.size + 1
+  for at, slice in slices {
+    words = rows[at + 1].words().list()
+    position = if slope is some(s) { slice.blur.map(blur => blur / s.abs()) } else { none }
+    figures: List<F64?> = [
+      F64(slice.x),
+      slice.percent,
+      slice.time,
+      slice.resolution,
+      slice.difference,
+      position,
+    ]
+    for column, figure in figures { expect_shown(words[column], figure) }
+    expect words[6..].join(" ") == if timed.is_poor(slice) { "*" } else { "" }
+  }
+}
+
+test "a timed design passes exactly when nothing is dim or poorly timed" (timed: TimedRun) {
+  poor = timed.slices().count(slice => timed.is_poor(slice))
+  is_dim = darkest(timed.run.flashes()).percent_seen() < F64(timed.percent)
+  verdict = if is_dim or poor > 0 { "FAIL" } else { "PASS" }
+  expect printed.section(full(timed.study()), verdict)[2]
+    == "The timing target is {timed.resolution_ns} ns."
+      + " Poorly timed slices: {poor} of {timed.run.along}."
+}
+
+test "a comparison shows a timed design's worst slices" (timed: TimedRun) {
+  slices = timed.slices()
+  output = comparison([Candidate { name: "bar", study: timed.study() }], timed.run.plan())
+  row = printed.section(output, "Designs")[1]
+  [.., lowest, worst] = row.words().list() else panic("a row has columns")
+  expect_shown(lowest, slices.map(slice => slice.percent).min())
+  expect_shown(worst, slices.max_by(slice => slice.resolution else F64.infinity())?.resolution)
+}
+
+test "timing only adds to a report, apart from the verdict" (timed: TimedRun) {
+  study = timed.study()
+  before = full(Study.run(Design { ..study.design, timing: none }, study.plan))
+  after = full(study)
+  kept = after.split_text("\n\n").filter(part => not part.starts_with("Event timing")).join("\n\n")
+  expect kept.replace("PASS", "FAIL").lines().filter(line => not line.starts_with("  The timing "))
+    == before.replace("PASS", "FAIL").lines()
+}
+
+test "the timing figures are rough until a slice launches 30 events' photons" {
+  run = SmallRun { photons: 10, along: 2, across: 3, seed: 1 }
+  timed = TimedRun { run, ends: :together, trigger: 1, resolution_ns: 1, percent: 1 }.study().design
+  (photons, is_rough) = each((99, true), (100, false))
+  expect full(Study.run(timed, Plan { ..run.plan(), photons }))
+      .ends_with("  The timing figures are rough. Raise --photons to be sure.\n")
+    == is_rough
 }
