@@ -49,6 +49,11 @@ fn run(command: Command) -> (Text, Bool) {
   // A pass can't come from running fewer designs than were named.
   claim if succeeds { Study.run.calls.size == command.design_count() }
 
+  // No timed design is run with less than an event's photons in a slice.
+  claim before Study.run(tried, plan) {
+    tried.timing is none or plan.photons * plan.across >= tried.target.photons_per_event
+  }
+
   match command {
     :report(file, plan) => {
       study = Study.run(load(file, plan), plan)

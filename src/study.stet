@@ -1,6 +1,7 @@
 // A design, with its survey and the verdict on that survey.
 import ./design { Design }
 import ./detection { Target }
+import ./readout { Readout }
 import ./regions { Region }
 import ./survey { Divisions, PhotonCount, Plan, Survey }
 import ./tally { Tally }
@@ -29,6 +30,15 @@ pub type Study {
   claim @verdict.is_dim.size == @survey.cells.size
   claim every at, cell in @survey.cells { @verdict.is_dim[at] == not meets(@design.target, cell) }
 
+  // Every slice of a timed design is judged, and is marked exactly when its own figures fall short.
+  claim @timings.size == if @design.timing is none { 0 } else { @plan.along }
+  claim @verdict.is_poorly_timed.size == @timings.size
+  claim if @design.timing is some(readout) {
+    every at, slice in @timings {
+      @verdict.is_poorly_timed[at] == not is_well_timed(slice, readout, @design.target)
+    }
+  }
+
   // No position is dimmer than the one that's named, and none before it is as dim.
   claim @verdict.dimmest < @survey.cells.size
   claim every at, cell in @survey.cells {
@@ -41,9 +51,19 @@ spec fn meets(target: Target, cell: Tally) -> Bool {
     >= target.detected_percent
 }
 
+spec fn is_well_timed(slice: SliceTiming, readout: Readout, target: Target) -> Bool {
+  resolution = slice.resolution_ns else return false
+  resolution <= F64(readout.resolution_ns) and slice.percent_timed >= target.detected_percent
+}
+
 // The least `--photons` that a design can be run with. In a timed design, a slice has to launch a
 // whole event's photons, or each one that's detected would stand for several photoelectrons.
 pub fn least_photons(design: Design, across: Divisions) -> PhotonCount {
+  claim every photons: PhotonCount {
+    (photons < result)
+      == (design.timing is not none and photons * across < design.target.photons_per_event)
+  }
+
   if design.timing is none { 1 } else { design.target.photons_per_event.ceil_div(across) }
 }
 

@@ -71,6 +71,9 @@ pub fn run(detector: Detector, plan: Plan) -> Survey {
 
 // This takes the slices in turn, so that it only ever holds one slice's arrival times.
 pub fn run_timed(detector: Detector, plan: Plan, target: Target, readout: Readout) -> Survey {
+  claim result.photons == plan.photons and result.grid == Grid(detector.layout.bar, plan)
+  claim result.firings.size == plan.along
+
   grid = Grid(detector.layout.bar, plan)
   wiring = some(readout.wiring)
   var cells = List<Tally>(), firings = List<List<Firing>>()
