@@ -25,6 +25,8 @@ pub fn Firing.new(
   target: Target,
   trigger: Count,
 ) -> Firing {
+  claim result.sample == old arrivals.size
+
   sample = arrivals.size
   counter = Counter { launched, target, trigger }
   chance = counter.chance_by(sample)

@@ -7,8 +7,26 @@ import ./tally { Tally }
 
 pub data Sample { tally: Tally, times_by_end: List<List<F64>> }
 
+// The photons that were detected by the sensors that lead to this end.
+pub spec fn detected_at(end: Int, wiring: Wiring, tally: Tally) -> Int {
+  range_list(0, tally.by_sensor.size).sum(sensor => {
+    if wiring.leads(sensor, end) { tally.by_sensor.get(sensor)?.count else 0 } else { 0 }
+  })
+}
+
+// Each end has one time for each of its own photons, and together they have no more than were
+// detected.
+pub spec fn Sample.follows(self, wiring: Wiring?) -> Bool {
+  wired = wiring else return @times_by_end.is_empty()
+  @times_by_end.size == wired.end_count
+    and (every end, times in @times_by_end { times.size == detected_at(end, wired, @tally) })
+    and @times_by_end.sum(times => times.size) <= @tally.by_sensor.sum(sensor => sensor.count)
+}
+
 // With no wiring, it keeps no times.
 pub fn Sample.new(sensor_count: Size, wiring: Wiring?) -> Sample {
+  claim result.follows(wiring)
+
   Sample {
     tally: Tally(sensor_count),
     times_by_end: List.filled(wiring?.end_count else 0, List<F64>()),
@@ -16,6 +34,9 @@ pub fn Sample.new(sensor_count: Size, wiring: Wiring?) -> Sample {
 }
 
 pub fn Sample.record(edit self, fate: Fate, wiring: Wiring?) {
+  proved require @follows(wiring)
+  claim @follows(wiring)
+
   @tally.record(fate)
   if fate is :detected(sensor, time_ns)
       and wiring is some(wired)
@@ -25,11 +46,17 @@ pub fn Sample.record(edit self, fate: Fate, wiring: Wiring?) {
 }
 
 pub fn Sample.merge(edit self, take other: Sample) {
+  claim every wiring: Wiring? {
+    if (old self).follows(wiring) and (old other).follows(wiring) { @follows(wiring) }
+  }
+
   @tally.merge(other.tally)
   for end, times in take other.times_by_end { @times_by_end[end].append(times) }
 }
 
 pub fn Sample.firings(take self, target: Target, readout: Readout) -> List<Firing> {
+  claim result.map(firing => firing.sample) == (old self).times_by_end.map(times => times.size)
+
   var firings = List<Firing>()
   for times in take @times_by_end {
     firings.push(Firing(times, @tally.launched, target, readout.trigger_photoelectrons))

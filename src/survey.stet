@@ -8,7 +8,7 @@ import ./firing { Firing }
 import ./geometry { Bar, Extent }
 import ./photon { Loss, Tracer }
 import ./readout { Readout, Wiring }
-import ./sample { Sample }
+import ./sample { Sample, detected_at }
 import ./tally { Tally }
 
 // These limits let an Int number every photon of a survey.
@@ -73,20 +73,54 @@ pub fn run(detector: Detector, plan: Plan) -> Survey {
 pub fn run_timed(detector: Detector, plan: Plan, target: Target, readout: Readout) -> Survey {
   claim result.photons == plan.photons and result.grid == Grid(detector.layout.bar, plan)
   claim result.firings.size == plan.along
+  claim every slice, ends in result.firings {
+    counts_once(ends, readout.wiring, result.cells[slice * plan.across..(slice + 1) * plan.across])
+  }
 
   grid = Grid(detector.layout.bar, plan)
-  wiring = some(readout.wiring)
   var cells = List<Tally>(), firings = List<List<Firing>>()
   for slice in 0..plan.along {
-    samples = parallel.filled_by(plan.across, step => {
-      flash(detector, plan, grid, slice * plan.across + step, wiring)
-    })
+    invariant cells.size == slice * plan.across and firings.size == slice
+    invariant every done, ends in firings {
+      counts_once(ends, readout.wiring, cells[done * plan.across..(done + 1) * plan.across])
+    }
 
-    cells += samples.map(sample => sample.tally)
-    firings.push(pooled(samples, detector, wiring).firings(target, readout))
+    (tallies, ends) = time_slice(detector, plan, grid, slice, target, readout)
+    cells += tallies
+    firings.push(ends)
   }
 
   Survey { grid, photons: plan.photons, cells, firings }
+}
+
+fn time_slice(
+  detector: Detector,
+  plan: Plan,
+  grid: Grid,
+  slice: Int,
+  target: Target,
+  readout: Readout,
+) -> (List<Tally>, List<Firing>) {
+  claim result.0.size == plan.across and every cell in result.0 { cell.launched == plan.photons }
+  claim counts_once(result.1, readout.wiring, result.0)
+
+  wiring = some(readout.wiring)
+  samples = parallel.filled_by(plan.across, step => {
+    flash(detector, plan, grid, slice * plan.across + step, wiring)
+  })
+
+  tallies = samples.map(sample => sample.tally)
+  (tallies, pooled(samples, detector, wiring).firings(target, readout))
+}
+
+// Each end goes by as many photons as its own sensors detected in the slice, and so together they
+// go by no more than were detected there.
+spec fn counts_once(ends: [Firing], wiring: Wiring, slice: [Tally]) -> Bool {
+  ends.size == wiring.end_count
+    and (every end, firing in ends {
+      firing.sample == slice.sum(cell => detected_at(end, wiring, cell))
+    })
+    and ends.sum(firing => firing.sample) <= slice.sum(cell => detections(cell))
 }
 
 // This mustn't depend on the number of cores, or sums of floats would differ between machines.
@@ -96,15 +130,32 @@ fn batch_start(photons: PhotonCount, batch: Int) -> Int { photons * batch / batc
 
 fn flash(detector: Detector, plan: Plan, grid: Grid, cell: Int, wiring: Wiring?) -> Sample {
   claim result.tally.launched == plan.photons
+  claim result.follows(wiring)
 
   batches =
     parallel.filled_by(batch_count, batch => run_batch(detector, plan, grid, cell, batch, wiring))
   pooled(batches, detector, wiring)
 }
 
+spec fn is_pool(pool: Sample, parts: [Sample]) -> Bool {
+  pool.tally.launched == parts.sum(part => part.tally.launched)
+    and detections(pool.tally) == parts.sum(part => detections(part.tally))
+    and every end, times in pool.times_by_end {
+      times.size == parts.sum(part => part.times_by_end.get(end)?.size else 0)
+    }
+}
+
 fn pooled(take samples: List<Sample>, detector: Detector, wiring: Wiring?) -> Sample {
+  proved require every sample in samples { sample.follows(wiring) }
+  claim result.follows(wiring) and is_pool(result, old samples)
+
   var total = Sample(detector.layout.sensors.size, wiring)
-  for sample in take samples { total.merge(sample) }
+  for done, sample in take samples {
+    invariant total.follows(wiring) and is_pool(total, (old samples)[..done])
+
+    total.merge(sample)
+  }
+
   total
 }
 
@@ -118,6 +169,7 @@ fn run_batch(
 ) -> Sample {
   claim result.tally.launched
     == batch_start(plan.photons, batch + 1) - batch_start(plan.photons, batch)
+  claim result.follows(wiring)
 
   tracer = Tracer(detector)
   (x, y) = grid.position(cell)
