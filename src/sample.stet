@@ -51,7 +51,12 @@ pub fn Sample.merge(edit self, take other: Sample) {
   }
 
   @tally.merge(other.tally)
-  for end, times in take other.times_by_end { @times_by_end[end].append(times) }
+  append_each(edit @times_by_end, take other.times_by_end)
+}
+
+// With this loop inside `merge`, a proof couldn't see that the tally is merged apart from it.
+fn append_each(edit lists: [List<F64>], take more: List<List<F64>>) {
+  for at, times in take more { lists[at].append(times) }
 }
 
 pub fn Sample.firings(take self, target: Target, readout: Readout) -> List<Firing> {

@@ -92,6 +92,20 @@ pub fn Study.run(design: Design, plan: Plan) -> Study uses nothing {
   }
 }
 
+// Adding `timing` changes nothing that the light figures, arrival tables and dim regions come from.
+pub proof fn timing_changes_no_light(design: Design, plan: Plan) {
+  claim if Study.run(design, plan) returns timed
+      and Study.run(Design { ..design, timing: none }, plan) returns plain {
+    identical(timed.survey.cells, plain.survey.cells)
+      and timed.verdict.is_dim == plain.verdict.is_dim
+      and timed.verdict.dimmest == plain.verdict.dimmest
+  }
+
+  if design.timing is some(readout) {
+    survey.timing_changes_no_tally(design.detector, plan, design.target, readout)
+  }
+}
+
 // The mean photoelectrons of an event, at the positions that this tally covers.
 pub fn Study.signal(self, tally: Tally) -> F64 {
   @design.target.signal(tally.detected(), tally.launched)
@@ -121,6 +135,7 @@ pub fn Study.dim_regions(self) -> List<Region> {
   }
 
   // A builder is never told that a design fails without being told where.
+  claim result.is_empty() == @verdict.has_enough_light()
   claim @verdict.passes == (result.is_empty() and not @verdict.is_poorly_timed.has(true))
 
   regions.find(@verdict.is_dim, @plan.along, @plan.across)

@@ -1,4 +1,6 @@
 // Sets off flashes on a grid of positions that covers the bar, and tallies each one's photons.
+part proofs/survey
+
 import cli
 import parallel
 import random
@@ -60,6 +62,7 @@ pub type Survey {
 
 pub fn run(detector: Detector, plan: Plan) -> Survey {
   claim result.photons == plan.photons and result.cells.size == plan.along * plan.across
+  claim are_flashes(result.cells, 0, detector, plan, result.grid, none)
 
   grid = Grid(detector.layout.bar, plan)
   cells = parallel.filled_by(plan.along * plan.across, cell => {
@@ -72,6 +75,7 @@ pub fn run(detector: Detector, plan: Plan) -> Survey {
 // This takes the slices in turn, so that it only ever holds one slice's arrival times.
 pub fn run_timed(detector: Detector, plan: Plan, target: Target, readout: Readout) -> Survey {
   claim result.photons == plan.photons and result.grid == Grid(detector.layout.bar, plan)
+  claim are_flashes(result.cells, 0, detector, plan, result.grid, readout.wiring)
   claim result.firings.size == plan.along
   claim every slice, ends in result.firings {
     counts_once(ends, readout.wiring, result.cells[slice * plan.across..(slice + 1) * plan.across])
@@ -81,6 +85,7 @@ pub fn run_timed(detector: Detector, plan: Plan, target: Target, readout: Readou
   var cells = List<Tally>(), firings = List<List<Firing>>()
   for slice in 0..plan.along {
     invariant cells.size == slice * plan.across and firings.size == slice
+    invariant are_flashes(cells, 0, detector, plan, grid, readout.wiring)
     invariant every done, ends in firings {
       counts_once(ends, readout.wiring, cells[done * plan.across..(done + 1) * plan.across])
     }
@@ -102,6 +107,7 @@ fn time_slice(
   readout: Readout,
 ) -> (List<Tally>, List<Firing>) {
   claim result.0.size == plan.across and every cell in result.0 { cell.launched == plan.photons }
+  claim are_flashes(result.0, slice * plan.across, detector, plan, grid, readout.wiring)
   claim counts_once(result.1, readout.wiring, result.0)
 
   wiring = some(readout.wiring)
@@ -111,6 +117,21 @@ fn time_slice(
 
   tallies = samples.map(sample => sample.tally)
   (tallies, pooled(samples, detector, wiring).firings(target, readout))
+}
+
+// These are the tallies of the flashes at cell `first` and those after it.
+spec fn are_flashes(
+  tallies: [Tally],
+  first: Int,
+  detector: Detector,
+  plan: Plan,
+  grid: Grid,
+  wiring: Wiring?,
+) -> Bool {
+  every at, tally in tallies {
+    flash(detector, plan, grid, first + at, wiring) returns _
+      and identical(flash(detector, plan, grid, first + at, wiring).tally, tally)
+  }
 }
 
 // Each end goes by as many photons as its own sensors detected in the slice, and so together they
@@ -132,9 +153,11 @@ fn flash(detector: Detector, plan: Plan, grid: Grid, cell: Int, wiring: Wiring?)
   claim result.tally.launched == plan.photons
   claim result.follows(wiring)
 
-  batches =
-    parallel.filled_by(batch_count, batch => run_batch(detector, plan, grid, cell, batch, wiring))
-  pooled(batches, detector, wiring)
+  pooled(batches(detector, plan, grid, cell, wiring), detector, wiring)
+}
+
+fn batches(detector: Detector, plan: Plan, grid: Grid, cell: Int, wiring: Wiring?) -> List<Sample> {
+  parallel.filled_by(batch_count, batch => run_batch(detector, plan, grid, cell, batch, wiring))
 }
 
 spec fn is_pool(pool: Sample, parts: [Sample]) -> Bool {
