@@ -46,6 +46,12 @@ pub fn Sample.record(edit self, fate: Fate, wiring: Wiring?) {
 }
 
 pub fn Sample.merge(edit self, take other: Sample) {
+  require other.times_by_end.size == @times_by_end.size
+  claim @times_by_end.size == old @times_by_end.size
+  claim every end, times in @times_by_end {
+    times.size == (old self).times_by_end[end].size + (old other).times_by_end[end].size
+  }
+
   claim every wiring: Wiring? {
     if (old self).follows(wiring) and (old other).follows(wiring) { @follows(wiring) }
   }

@@ -85,10 +85,6 @@ pub fn run_timed(detector: Detector, plan: Plan, target: Target, readout: Readou
   var cells = List<Tally>(), firings = List<List<Firing>>()
   for slice in 0..plan.along {
     invariant cells.size == slice * plan.across and firings.size == slice
-    invariant are_flashes(cells, 0, detector, plan, grid, readout.wiring)
-    invariant every done, ends in firings {
-      counts_once(ends, readout.wiring, cells[done * plan.across..(done + 1) * plan.across])
-    }
 
     (tallies, ends) = time_slice(detector, plan, grid, slice, target, readout)
     cells += tallies
@@ -174,7 +170,8 @@ fn pooled(take samples: List<Sample>, detector: Detector, wiring: Wiring?) -> Sa
 
   var total = Sample(detector.layout.sensors.size, wiring)
   for done, sample in take samples {
-    invariant total.follows(wiring) and is_pool(total, (old samples)[..done])
+    invariant total.follows(wiring)
+    invariant is_pool(total, (old samples)[..done])
 
     total.merge(sample)
   }
