@@ -1,10 +1,10 @@
 # Light in a Scintillator
 
-Follows seeded photons through a polished and wrapped plastic bar, and reports the light that its sensors collect, the spread of arrival times, the dim regions, and whether the design meets its detection target.
+Follows seeded photons through a polished and wrapped plastic bar, and reports the light that its sensors collect, the spread of arrival times, the dim regions, how well whole events are timed, and whether the design meets its targets.
 
     stet build -o tmp/scintillator
     tmp/scintillator report examples/ground.json
-    tmp/scintillator compare examples/*.json
+    tmp/scintillator compare examples/{foil,ground,painted,two-ended}.json
 
 `report` gives one design in full. `compare` ranks several, where p.e. is photoelectrons per event:
 
@@ -68,13 +68,62 @@ A rough surface is modeled as tiny V-shaped grooves, and a photon is followed fr
 
 The model has one wavelength, and no polarization, scattering inside the plastic, or sensor noise. It hasn't been calibrated against a real bar.
 
+## Timing whole events
+
+The spread of single photons is a poor guide to timing. Grinding examples/two-ended.json and wrapping it in PTFE improves its spread from 7.37 to 5.95 ns, yet it times mid-bar events about three times worse. To hold a design to a timing target, add this, as examples/timed.json does to that bar:
+
+    "timing": {"ends": [["near"], ["far"]], "trigger_photoelectrons": 5, "resolution_ns": 0.2, "jitter_ns": 0.05}
+
+- **`ends`** has one or two lists of sensors that are wired together. None can be empty, and a sensor can only be listed once. One that's left out still counts as light.
+- **`trigger_photoelectrons`** is the count at which an end fires, from 1 to a billion.
+- **`resolution_ns`** is the target, and is above 0. **`jitter_ns`** is what each end's electronics add, and is 0 unless you give more. Both have up to three decimal places.
+
+`report examples/timed.json --along 5 --photons 200000` then has this table:
+
+    Event timing at a trigger of 5 (* is poorly timed)
+      x mm  events timed  time ns  resolution ns  difference ns  position mm
+       100       100.00%    3.229          0.128         -4.904         20.9
+       300       100.00%    3.268          0.114         -2.405         18.6
+       500       100.00%    3.237          0.124          0.012         20.3
+       700       100.00%    3.237          0.120          2.388         19.6
+       900       100.00%    3.223          0.124          4.905         20.3
+
+Each row is a slice, which pools all the positions at one x. In an event there, each end independently gets a Poisson number of photoelectrons, whose mean is its sensors' summed signal. Each arrives at the time of one of that end's detected photons, drawn evenly and with replacement. The figures are worked out exactly from those photons, with no further sampling.
+
+An end's time is its mean firing time, among the events where it fires. Its resolution r is the square root of that firing time's variance plus the jitter's square. It has neither if it detected under two photons, or fires in under 1% of events, and a figure that needs them then shows `-`.
+
+| Figure | What it is |
+|-|-|
+| `events timed` | The chance that every end fires |
+| `time ns` | The mean of the ends' times |
+| `resolution ns` | A lone end's r, or sqrt(r1^2 + r2^2) / 2 for two |
+| `difference ns` | The first end's time minus the second's |
+| `position mm` | How well the difference locates the particle: sqrt(r1^2 + r2^2) over the size of the difference's least-squares slope against x. It needs two slices with a difference, and a slope that isn't 0 |
+
+A slice is poorly timed if it has no resolution, or one above `resolution_ns`, or times fewer than `detected_percent` of events. Any such slice fails the design. Those two figures show more places where rounding would put them on the wrong side of their target. If any design is timed, `compare` shows each one's lowest `events timed` and worst `resolution ns`, which is `-` if any slice has none. An untimed design has `-` for both.
+
+The figures have limits:
+- **They're only as good as the sample,** since the trigger goes by its earliest few photons. A slice launches `--photons` times `--across`. The design is refused if that's under `photons_per_event`, and is called rough if it's under 30 times as many.
+- **Luck tends to make the worst slice look worse.** Over ten seeds, the example's worst resolution is 0.149 to 0.162 ns at the default options, which are rough, and 0.130 to 0.143 ns with `--photons 200000`. So try other seeds when a figure is near its target.
+- **No warning says that timing is a close call,** or that the bounce limit affected it. Those two warnings and the dim regions go by light alone.
+- **A ranking doesn't favor the better resolution.** It goes by the verdict, and then by the dimmest signal.
+- A resolution is a standard deviation at one x. It leaves out how `time ns` changes along the bar, which is large for a lone end. Pooling also hides how events differ across the bar's width.
+- `position mm` uses one slope for the whole bar, so it misleads where the difference isn't a straight line.
+- An end just counts photoelectrons. There's no pulse shape, dark count or coincidence window.
+- A timed run holds one slice's arrival times, at about 16 bytes for each photon that its ends detect. A hundred million take 1.5 GB.
+
 ## What's proved, and what's tested
 
 Proved, for any run that finishes:
 - Every position gets the photons that were asked for, and each is counted under exactly one fate. One that reaches the bounce limit is counted apart, and never as signal or as a loss. The totals for the whole bar keep each fate's count. That the tracer gives a photon the right fate and sensor is only tested.
 - A set of patches is refused exactly when two of them share a point of a face, or one has a point off its face. Reading the patches from the file, and which dimensions each face has, are only tested.
-- A design passes exactly when every tested position meets the target, so the dimmest must. One with a position where nothing was detected never passes. The formula that turns a position's count into a chance of detection is only tested, against published Poisson limits.
-- A position is marked as dim, and is in a dim region, exactly when it misses the target. So a design has a dim region exactly when it fails. That regions don't overlap, and their edges in millimeters, are only tested.
+- A design passes exactly when every tested position meets the detection target, so the dimmest must, and no slice is poorly timed. One with a position where nothing was detected never passes. The formula that turns a position's count into a chance of detection is only tested, against published Poisson limits.
+- A position is marked as dim, and is in a dim region, exactly when it misses the target. So a design fails exactly when it has a dim region or a slice that's marked as poorly timed. That regions don't overlap, and their edges in millimeters, are only tested.
+- Every slice of a timed design is judged, and is marked as poorly timed exactly when its figures break the rule above. Working out those figures is only tested.
+- Adding `timing` leaves each position's fates and arrival statistics just the same, and so are the dim positions and the dimmest.
+- No photon counts twice toward timing: in each slice, an end has just as many arrival times as its own sensors detected photons, and the ends together have no more than were detected. That the times are those photons' own is only tested.
+- The names in `ends` are accepted exactly when each is a sensor's and is listed once, and a sensor is wired to just the end that lists it. Reading them from the file is only tested.
+- The command never runs a timed design with less than an event's photons in a slice, and the least `--photons` that it works out is just enough. The message is only tested.
 - The position that's named as dimmest detected the fewest photons, and is the first of any that tie.
 - A comparison's ranking has each design once, with those that pass first, and then by the signal at the dimmest position. That ties keep their order is only tested.
 - The neighbors in a ranking that are picked as too close are exactly those that the rule above gives, each once and in order. A tie between two with the same verdict always counts. With more than one position, the logarithm's term is in floating point, so the limit is good to about 15 digits. The lines that name them are only tested.
@@ -89,10 +138,12 @@ Checked at run time: the range of each value in a design or an option, as it's r
 Only tested:
 - The optics, against textbook results: Fresnel's reflectances, escape cones, a light guide and an integrating sphere.
 - Rough surfaces. At six roughnesses from 0 to 45 degrees, they leave even light even. At 12, 30 and 45 degrees, a box matches an integrating sphere to within 4%, which is what the test's sample can resolve. A polished box between mirrors doesn't mix its light enough for that formula to apply, and reads about 6% below it.
-- The presets and defaults above, and the comparison that's shown at the top.
+- The presets and defaults above, the comparison that's shown at the top, and the example's timing table.
 - Where the positions are, and the statistics of arrival times.
 - The printed figures and warnings, against a plain list of every photon's fate, on grids of up to 4 x 4.
-- That sampling error seldom gives a wrong verdict with no warning: less than 1 time in 40, for a design that's right at its target, on 1, 60 or a million positions. With a low bounce limit too, it's at most 1 seed in 20 for a light guide.
+- An end's firing time, against events that are drawn one by one, and against the gamma distribution at triggers up to 5,000.
+- The timing table, its marks and a comparison's two columns, against a plain list of every photon's fate, and that the rest of the report is the untimed design's, apart from the verdict.
+- That sampling error seldom gives an untimed design a wrong verdict with no warning: less than 1 time in 40, for a design that's right at its target, on 1, 60 or a million positions. With a low bounce limit too, it's at most 1 seed in 20 for a light guide.
 - That a comparison prints each design's own row and warnings, in order, and then the close pairs, for up to five designs. So a close pair changes no verdict, figure or order.
 - That two cubes that are truly equal are called too close on at least 95 seeds of 100, on 1, 8 or 60 positions.
 - That a seed repeats its report, on one core or several.

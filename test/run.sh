@@ -13,7 +13,8 @@ for cores in 1 3; do
 done
 
 code=0
-(cd "$examples/.." && "$PROGRAM" compare examples/*.json) > ranking || code=$?
+untimed=$(printf 'examples/%s.json ' foil ground painted two-ended)
+(cd "$examples/.." && "$PROGRAM" compare $untimed) > ranking || code=$?
 test "$code" = 1
 awk '$1 ~ /json$/ { print $1, $2 }' ranking > verdicts
 diff - verdicts <<END
