@@ -14,11 +14,16 @@ None.
 8. A warning never changes a verdict, a figure, the order or the exit code.
 9. Adding `timing` changes no photon's fate, light figure, arrival table or dim region.
 10. No photon counts twice toward timing.
+11. A row has exactly `count` sensors, all alike, and each exactly `pitch_mm` beyond the last.
+12. A row's name in `ends` takes in every one of its sensors, and no other.
 
 ## Other rules
 - The bar is cut into equal cells, and each is tested at its middle, so the very edges aren't tested. A dim region is a rectangle of whole cells.
 - A particle crosses the bar's thickness, so its photons start at every depth. Their number follows a Poisson distribution, with no spread in the energy that particles deposit.
 - Patches may touch. A design needs at least one sensor, and sensors' names must differ. An unknown field is refused.
+- A row's sensors are held to the same rules as any others, and a refusal calls them by their own names, such as `near.2`. A row's own name can't be another row's or any sensor's, even that of a sensor in another row.
+- `"row": null` is refused, and isn't taken to mean a lone sensor. A row of one needs a valid `along` and `pitch_mm` too, though they move nothing.
+- A sensor that's in `ends` both by its own name and by its row's is listed twice, and is refused, even within one end.
 - A bounce is one meeting with a face, from inside or from the air gap. On a rough face, each wall of a groove that the photon meets is one. A photon that's still going after the last one allowed has reached the limit.
 - "Collected" light has entered a sensor, and "detected" light has also made a photoelectron.
 - Times count from the particle's passing, and include the plastic's decay. A spread is the standard deviation of single detected photons, and needs a sample of two. A comparison shows the spread over the whole bar, at the sensor where it's widest.
