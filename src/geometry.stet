@@ -33,8 +33,24 @@ fn Span.overlaps(self, other: Span) -> Bool { @from < other.to and other.from < 
 
 fn Span.is_within(self, extent: Extent) -> Bool { @from >= 0 and @to <= extent }
 
+fn Span.moved(self, distance: Extent) -> Span? {
+  to = try @to.checked_add(distance)
+  Span { from: @from + distance, to }
+}
+
 // A rectangle in the plane of a face.
 pub data Patch { face: Face, u: Span, v: Span }
+
+// Moves up an axis that lies in the face. Returns none if an edge would be too large to hold.
+pub fn Patch.moved(self, axis: Axis, distance: Extent) -> Patch? {
+  require axis != @face.axis
+
+  if axis == @face.u_axis {
+    Patch { ..self, u: try @u.moved(distance) }
+  } else {
+    Patch { ..self, v: try @v.moved(distance) }
+  }
+}
 
 // A point in the plane of a face. The claims say what overlapping and overhanging mean by it.
 pub data Spot { face: Face, u: Millimeters, v: Millimeters }
