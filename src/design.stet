@@ -6,6 +6,7 @@ import ./detector { Detector, Finish, Plastic, Roughness, Surface, Wrap }
 import ./geometry { Bar, Face, Millimeters, Patch, Span }
 import ./layout { Fraction, Layout, Misplaced, RefractiveIndex, Sensor }
 import ./readout { Jitter, Miswired, Readout, Resolution, Wiring }
+import ./row { Row }
 
 pub data Design { detector: Detector, target: Target, timing: Readout? = none }
 
@@ -36,6 +37,7 @@ data SensorEntry {
   z_mm: Edges?,
   efficiency: Fraction,
   coupling_index: RefractiveIndex = 1.465,  // silicone grease
+  row: Row??,                               // This tells a null from a field that's left out.
 }
 
 data TimingEntry {
@@ -53,26 +55,33 @@ type Edges = [Millimeters; 2] where it[0] < it[1], "must be [from, to], with fro
 
 pub fn read(source: Str) -> Design {
   file = json.decode_strict<DesignFile>(source) catch e { fail unreadable(e) }
-  var names = Set<Text>()
-  for entry in file.sensors {
-    if names.has(entry.name) {
-      fail Refusal { reason: "two sensors are named \"{entry.name}\"" }
-    }
+  sensors = sensors_of(file.sensors, file.bar)
+  layout = Layout(file.bar, sensors) catch e { fail misplaced(e, file.bar) }
+  detector = Detector { layout, plastic: file.plastic, finishes: file.finishes() }
+  Design { detector, target: file.target, timing: file.readout(sensors) }
+}
 
+// Rows and sensors share one set of names, so that a name never means two things.
+fn sensors_of(entries: [SensorEntry], bar: Bar) -> List<Sensor> {
+  var names = Set<Text>()
+  for entry in entries {
+    if names.has(entry.name) { fail name_clash(entry.name, entries) }
     names.add(entry.name)
   }
 
-  sensors = file.sensors.map(entry => entry.sensor(file.bar))
-  layout = Layout(file.bar, sensors) catch e { fail misplaced(e, file.bar) }
-  detector = Detector { layout, plastic: file.plastic, finishes: file.finishes() }
-  Design { detector, target: file.target, timing: file.readout() }
+  sensors = entries.flat_map(entry => entry.sensors(bar))
+  for sensor in sensors {
+    if sensor.row is not none and names.has(sensor.name) { fail name_clash(sensor.name, entries) }
+  }
+
+  sensors
 }
 
-fn DesignFile.readout(self) -> Readout? {
+fn DesignFile.readout(self, sensors: [Sensor]) -> Readout? {
   given = try @timing
   entry = given else fail Refusal { reason: "timing: can't be null" }
   Readout {
-    wiring: Wiring(@sensors.map(sensor => sensor.name), entry.ends) catch e { fail miswired(e) },
+    wiring: Wiring(sensors.map(sensor => sensor.name), entry.ends) catch e { fail miswired(e) },
     trigger_photoelectrons: entry.trigger_photoelectrons,
     resolution_ns: entry.resolution_ns,
     jitter_ns: entry.jitter_ns,
@@ -101,6 +110,20 @@ fn FinishEntry.resolved(self) -> Finish {
   }
 }
 
+fn SensorEntry.sensors(self, bar: Bar) -> List<Sensor> {
+  first = @sensor(bar)
+  given = @row else return [first]
+  row = given else fail Refusal { reason: "sensor \"{@name}\": row can't be null" }
+  if row.along.axis == @face.axis {
+    choices = "{axis_name(@face.u_axis)} or {axis_name(@face.v_axis)}"
+    fail Refusal {
+      reason: "sensor \"{@name}\": row.along must be {choices} on the {@face.name} face",
+    }
+  }
+
+  row.sensors(first) catch e { fail misplaced(e, bar) }
+}
+
 fn SensorEntry.sensor(self, bar: Bar) -> Sensor {
   edges = [@x_mm, @y_mm, @z_mm]
   if edges[@face.axis] is not none {
@@ -120,6 +143,14 @@ fn span(edges: [Millimeters; 2]) -> Span { Span { from: edges[0], to: edges[1] }
 fn unreadable(error: json.Error) -> Refusal {
   subject = if error.path.is_empty() { "the design" } else { "{error.path}:" }
   Refusal { reason: "{subject} {error.reason}" }
+}
+
+fn name_clash(name: Str, entries: [SensorEntry]) -> Refusal {
+  if entries.any(entry => entry.name == name and entry.row is not none) {
+    Refusal { reason: "row \"{name}\" has the same name as another row or a sensor" }
+  } else {
+    Refusal { reason: "two sensors are named \"{name}\"" }
+  }
 }
 
 fn misplaced(problem: Misplaced, bar: Bar) -> Refusal {

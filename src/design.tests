@@ -231,3 +231,90 @@ test "timing that's null, incomplete or misspelled is refused" {
   expect timing_refusal(`, "resolution_ns": 0.15`, "") == "timing.resolution_ns: is needed"
   expect timing_refusal("jitter_ns", "jitter").starts_with("timing.jitter:")
 }
+
+const sample_row = `{"count": 3, "along": "y", "pitch_mm": 9.5}`
+
+// Sensor "b" becomes a row, which ends at the very edge of its face.
+fn with_row(source: Str) -> Text { source.replace("0.4}", "0.4, \"row\": {sample_row}}") }
+
+fn row_refusal(original: Str, replacement: Str) -> Text {
+  _ = read(with_row(sample).replace(original, replacement)) catch e { return e.reason }
+  "accepted"
+}
+
+// Adds a small entry on the top face, and tries it both before and after the others.
+fn extra_refusal(name: Str, is_row: Bool) -> Text {
+  var fields = "\"name\": \"{name}\", " + `"face": "top", "y_mm": [0, 1], "efficiency": 1`
+  if is_row { fields += ", \"row\": {sample_row}" }
+  (original, replacement) =
+    each((`"sensors": [`, `"sensors": [{` + fields + "},"), ("9.5}}", "9.5}}, \{" + fields + "}"))
+  row_refusal(original, replacement)
+}
+
+test "a row's sensors take its entry's place, in order" {
+  source = with_row(sample).replace("9.5}}", `9.5}}, {"name": "c", "face": "top", "efficiency": 1}`)
+  sensors = read(source).detector.layout.sensors
+  expect sensors.map(sensor => sensor.name) == ["a", "b.1", "b.2", "b.3", "c"]
+  expect sensors[3].patch == Patch { face: :left, u: span([44, 50]), v: span([2, 8]) }
+}
+
+test "a row's value is accepted up to its limit, and refused past it" {
+  longest = `"top", "x_mm": [0, 0.001], "efficiency": 1, "row": `
+    + `{"count": 100, "along": "x", "pitch_mm": 0.001}`
+  (original, field, accepted, refused) = each(
+    ("100", "count", ["1", "100"], ["0", "101", "-1", "1.5", "null", `"6"`]),
+    ("0.001}", "pitch_mm", ["0.001}", "5.05}"], ["0}", "-1}", "1.0001}", "1e30}", "null}"]),
+    (`"x",`, "along", [`"x",`], [`"w",`, `"X",`, `"",`, "0,", "null,"]),
+  )
+  entry = `"left", "y_mm": [0, 25], "efficiency": 0.25`
+  for value in accepted {
+    expect refusal(entry, longest.replace(original, value)) == "accepted"
+  }
+
+  for value in refused {
+    expect refusal(entry, longest.replace(original, value)).starts_with("sensors[0].row.{field}:")
+  }
+}
+
+test "a row that's null, incomplete or misspelled is refused" {
+  expect row_refusal(sample_row, "null") == `sensor "b": row can't be null`
+  expect row_refusal(sample_row, each("3", `[3, "y", 9.5]`)).starts_with("sensors[1].row:")
+  expect row_refusal(`"count": 3, `, "") == "sensors[1].row.count: is needed"
+  expect row_refusal(`"along": "y", `, "") == "sensors[1].row.along: is needed"
+  expect row_refusal(`, "pitch_mm": 9.5`, "") == "sensors[1].row.pitch_mm: is needed"
+  expect row_refusal("9.5", `9.5, "gap_mm": 1`).starts_with("sensors[1].row.gap_mm:")
+}
+
+test "a row can't run out of its face's plane, even if it's a row of one" {
+  (face, along, choices) = each(
+    ("left", "x", "y or z"),
+    ("right", "x", "y or z"),
+    ("front", "y", "x or z"),
+    ("back", "y", "x or z"),
+    ("bottom", "z", "x or y"),
+    ("top", "z", "x or y"),
+  )
+  row = "\{\"count\": {each(1, 2)}, \"along\": \"{along}\", \"pitch_mm\": 1}"
+  expect refusal(`"left", "y_mm": [0, 25]`, "\"{face}\", \"row\": {row}")
+    == "sensor \"a\": row.along must be {choices} on the {face} face"
+}
+
+test "a row's sensors may touch, but not overlap or overhang" {
+  end = "the left face, where y is 0 to 50 mm and z is 0 to 12.7 mm"
+  expect row_refusal("9.5", each("6", "9.5")) == "accepted"
+  expect row_refusal("9.5", "5.999") == `sensors "b.1" and "b.2" overlap on the left face`
+  expect row_refusal("[0, 25]", "[49, 50]") == `sensors "a" and "b.3" overlap on the left face`
+  expect row_refusal("9.5", each("9.501", "9000000000000000")) == "sensor \"b.3\" overhangs {end}"
+  expect row_refusal("9.5", "9223372036854775.807") == "sensor \"b.2\" overhangs {end}"
+}
+
+test "a row's name can't be another row's or any sensor's, whichever comes first" {
+  (name, is_row) = each(("b", true), ("b", false), ("a", true), ("b.2", true))
+  expect extra_refusal(name, is_row)
+    == "row \"{name}\" has the same name as another row or a sensor"
+}
+
+test "a lone sensor can't have the name of a row's sensor, but may have one like it" {
+  expect extra_refusal("b.3", false) == `two sensors are named "b.3"`
+  expect extra_refusal(each("b.0", "b.4", "b.01", "a.1"), each(false, true)) == "accepted"
+}

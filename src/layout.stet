@@ -10,6 +10,7 @@ pub data Sensor {
   patch: Patch,
   efficiency: Fraction,             // the chance that a photon which enters makes a photoelectron
   coupling_index: RefractiveIndex,  // of the grease or glue under it
+  row: Text? = none,                // the name of the row that it's in
 }
 
 pub type Layout { pub readonly bar: Bar, pub readonly sensors: List<Sensor> }

@@ -829,3 +829,114 @@ test "a resolution that only just misses its target isn't rounded down to it" wi
       .ends_with(" 87.535% 0.1000000002")
   })
 }
+
+// A short bar in foil, with these entries for its sensors.
+fn short_bar(entries: [Text]) -> Text {
+  template = `
+    {
+      "bar": {"length_mm": 400, "width_mm": 60, "thickness_mm": 10},
+      "plastic": {"absorption_length_mm": 2100},
+      "finish": {"surface": "polished", "wrap": "foil"},
+      "sensors": [SENSORS],
+      "target": {"photons_per_event": 1000, "threshold_photoelectrons": 20, "detected_percent": 99}
+    }
+    `
+  template.replace("SENSORS", entries.join(","))
+}
+
+fn row_entry(name: Str, face: Str, edges: Str, count: Int, along: Str, pitch: F64) -> Text {
+  row = "\{\"count\": {count}, \"along\": \"{along}\", \"pitch_mm\": {pitch}}"
+  "\{\"name\": \"{name}\", \"face\": \"{face}\", {edges}, \"efficiency\": 0.4, \"row\": {row}}"
+}
+
+fn row_of_six(name: Str, face: Str) -> Text {
+  row_entry(name, face, `"y_mm": [3, 9], "z_mm": [2, 8]`, 6, "y", 9.6)
+}
+
+test "each of a row's sensors gets its own arrival table" with scenarios {
+  with_tool(() => {
+    write_file("six.json", short_bar([row_of_six("near", "left")]))
+    expect run_command("report six.json --photons 4000 --along 2 --across 1") == CommandResult {
+      exit_code: 0,
+      stdout: """
+        A 400 x 60 x 10 mm bar, tested at 2 x 1 positions with 4,000 photons each (seed 1)
+
+        Light along the bar: the share that enters a sensor, and photoelectrons per event (* is dim)
+          x mm  collected  y=30
+           100     18.13%  72.8   ##############################
+           300     16.80%  63.0   ##########################
+
+        Arrival times at sensor "near.1", in ns
+          x mm  photoelectrons  sample  first  mean  spread
+           100            11.0      44   0.66  6.62    5.97
+           300             9.8      39   1.92  5.75    3.27
+
+        Arrival times at sensor "near.2", in ns
+          x mm  photoelectrons  sample  first  mean  spread
+           100            12.5      50   0.69  6.32    4.86
+           300            10.0      40   1.72  6.55    4.44
+
+        Arrival times at sensor "near.3", in ns
+          x mm  photoelectrons  sample  first  mean  spread
+           100            12.0      48   0.61  5.44    5.04
+           300            10.3      41   1.65  7.14    3.50
+
+        Arrival times at sensor "near.4", in ns
+          x mm  photoelectrons  sample  first  mean  spread
+           100            13.8      55   0.69  5.92    4.29
+           300            12.3      49   2.42  6.42    3.56
+
+        Arrival times at sensor "near.5", in ns
+          x mm  photoelectrons  sample  first  mean  spread
+           100            13.3      53   0.91  5.57    4.23
+           300            11.5      46   1.89  7.08    4.63
+
+        Arrival times at sensor "near.6", in ns
+          x mm  photoelectrons  sample  first  mean  spread
+           100            10.3      41   0.74  6.59    5.22
+           300             9.3      37   1.98  5.38    2.40
+
+        Fates
+          detected                            543    6.79%
+          entered a sensor undetected         854   10.68%
+          absorbed in the plastic            2065   25.81%
+          absorbed by the wrap               4538   56.73%
+          escaped                               0    0.00%
+          reached the bounce limit of 10000     0    0.00%
+          all photons                        8000  100.00%
+
+        Dim regions, where too many events would be missed
+          none
+
+        PASS
+          The target is to detect 99% of events at a threshold of 20, which takes 31.8 photoelectrons on average.
+          The dimmest position, x=300 y=30 mm, gives 63.0 and detects 100.00%.
+
+        """,
+    }
+  })
+}
+
+test "a row that can't be used is refused, with the field or the name that's wrong" with scenarios {
+  cases: List<(List<Text>, Str)> = [
+    (
+      [row_entry("near", "left", `"y_mm": [3, 9]`, 2, "x", 20.0)],
+      `sensor "near": row.along must be y or z on the left face`,
+    ),
+    (
+      [row_entry("side", "top", `"x_mm": [0, 2]`, 101, "x", 3.0)],
+      "sensors[0].row.count: must be 1 to 100",
+    ),
+    (
+      [row_of_six("strip", "left"), `{"name": "strip", "face": "right", "efficiency": 0.4}`],
+      `row "strip" has the same name as another row or a sensor`,
+    ),
+  ]
+  with_tool(() => {
+    for (entries, reason) in cases {
+      write_file("d.json", short_bar(entries))
+      expect run_command("report d.json --photons 1000 --along 1 --across 1")
+        == CommandResult { exit_code: 2, stderr: "scintillator: d.json: {reason}\n" }
+    }
+  })
+}

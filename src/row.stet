@@ -25,7 +25,7 @@ pub fn Row.sensors(self, entry: Sensor) -> List<Sensor> {
       patch = patch.moved(@along.axis, @pitch_mm) else fail Misplaced.overhang(name, patch.face)
     }
 
-    sensors.push(Sensor { ..entry, name, patch })
+    sensors.push(Sensor { ..entry, name, patch, row: entry.name })
   }
 
   sensors
