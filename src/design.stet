@@ -81,7 +81,7 @@ fn DesignFile.readout(self, sensors: [Sensor]) -> Readout? {
   given = try @timing
   entry = given else fail Refusal { reason: "timing: can't be null" }
   Readout {
-    wiring: Wiring(sensors.map(sensor => sensor.name), entry.ends) catch e { fail miswired(e) },
+    wiring: Wiring(sensors, entry.ends) catch e { fail miswired(e) },
     trigger_photoelectrons: entry.trigger_photoelectrons,
     resolution_ns: entry.resolution_ns,
     jitter_ns: entry.jitter_ns,

@@ -318,3 +318,40 @@ test "a lone sensor can't have the name of a row's sensor, but may have one like
   expect extra_refusal("b.3", false) == `two sensors are named "b.3"`
   expect extra_refusal(each("b.0", "b.4", "b.01", "a.1"), each(false, true)) == "accepted"
 }
+
+// The sensors are "b.4", the row's three, and the one sensor of a row that's named "b.spare".
+fn row_wiring(ends: Str) -> List<Int?> {
+  spare = `{"name": "b.spare", "face": "top", "efficiency": 1,`
+    + ` "row": {"count": 1, "along": "x", "pitch_mm": 1}}`
+  source = with_row(timed(sample_timing.replace(`["b"], ["a"]`, ends)))
+    .replace(`"a"`, `"b.4"`)
+    .replace("9.5}}", "9.5}}, {spare}")
+  (read(source).timing else panic("it has timing")).wiring.end_of
+}
+
+fn wiring_refusal(ends: Str) -> Text {
+  _ = row_wiring(ends) catch e { return e.reason }
+  "accepted"
+}
+
+test "a row's name wires all of its sensors, and none that's only named like them" {
+  expect row_wiring(`["b"]`) == [none, 0, 0, 0, none]
+  expect row_wiring(`["b.spare", "b.4"], ["b"]`) == [0, 1, 1, 1, 0]
+}
+
+test "a row's sensors can be wired by their own names" {
+  expect row_wiring(`["b.3", "b.spare.1"], ["b.1"]`) == [none, 1, none, 0, 0]
+  expect wiring_refusal(`["b.5"]`) == `timing.ends: there's no sensor named "b.5"`
+}
+
+test "a row's sensor can't be listed twice, by either of its names" {
+  (ends, name) = each(
+    (`["b"], ["b"]`, "b.1"),
+    (`["b", "b"]`, "b.1"),
+    (`["b"], ["b.2"]`, "b.2"),
+    (`["b.3"], ["b"]`, "b.3"),
+    (`["b", "b.2"]`, "b.2"),
+    (`["b.spare.1", "b.spare"]`, "b.spare.1"),
+  )
+  expect wiring_refusal(ends) == "timing.ends: sensor \"{name}\" is listed twice"
+}

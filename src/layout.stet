@@ -13,6 +13,9 @@ pub data Sensor {
   row: Text? = none,                // the name of the row that it's in
 }
 
+// Being in a row doesn't go by spelling, so "near" doesn't take in a lone "near.spare" or "near.7".
+pub fn Sensor.answers_to(self, name: Text) -> Bool { @name == name or @row == name }
+
 pub type Layout { pub readonly bar: Bar, pub readonly sensors: List<Sensor> }
   claim all_fit(@bar, @sensors)
   claim all_apart(@sensors)

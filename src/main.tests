@@ -940,3 +940,179 @@ test "a row that can't be used is refused, with the field or the name that's wro
     }
   })
 }
+
+test "a row's name in an end leaves out a sensor that's only named like its own" with scenarios {
+  with_tool(() => {
+    bar = short_bar([
+      row_entry("near", "left", `"y_mm": [12, 18], "z_mm": [2, 8]`, 2, "y", 30.0),
+      `{"name": "near.spare", "face": "top", "x_mm": [190, 210], "efficiency": 0.4}`,
+      row_entry("far", "right", `"y_mm": [7, 13], "z_mm": [2, 8]`, 3, "y", 20.0),
+    ])
+    write_file("ends.json", timed(bar, trigger: 2, resolution: 0.6))
+    expect run_command("report ends.json --photons 30000 --along 2 --across 1") == CommandResult {
+      exit_code: 0,
+      stdout: """
+        A 400 x 60 x 10 mm bar, tested at 2 x 1 positions with 30,000 photons each (seed 1)
+
+        Light along the bar: the share that enters a sensor, and photoelectrons per event (* is dim)
+          x mm  collected   y=30
+           100     31.77%  128.1   ##############################
+           300     31.42%  124.8   ##############################
+
+        Arrival times at sensor "near.1", in ns
+          x mm  photoelectrons  sample  first  mean  spread
+           100             9.8     295   0.63  4.89    3.85
+           300             6.9     206   1.64  6.25    4.35
+
+        Arrival times at sensor "near.2", in ns
+          x mm  photoelectrons  sample  first  mean  spread
+           100             9.1     272   0.67  5.22    4.22
+           300             5.8     173   1.78  6.30    3.96
+
+        Arrival times at sensor "near.spare", in ns
+          x mm  photoelectrons  sample  first  mean  spread
+           100            89.9    2698   0.57  4.55    3.19
+           300            84.1    2524   0.62  4.47    3.19
+
+        Arrival times at sensor "far.1", in ns
+          x mm  photoelectrons  sample  first  mean  spread
+           100             6.7     202   1.75  6.66    4.74
+           300             9.4     283   0.56  5.05    4.70
+
+        Arrival times at sensor "far.2", in ns
+          x mm  photoelectrons  sample  first  mean  spread
+           100             7.0     209   1.73  6.34    4.30
+           300             9.1     272   0.69  4.71    3.85
+
+        Arrival times at sensor "far.3", in ns
+          x mm  photoelectrons  sample  first  mean  spread
+           100             5.5     166   1.61  6.34    4.08
+           300             9.6     287   0.61  5.55    5.15
+
+        Event timing at a trigger of 2 (* is poorly timed)
+          x mm  events timed  time ns  resolution ns  difference ns  position mm
+           100       100.00%    1.858          0.314         -1.240         40.8
+           300       100.00%    1.897          0.356          1.841         46.2
+
+        Fates
+          detected                            7587   12.64%
+          entered a sensor undetected        11370   18.95%
+          absorbed in the plastic            11335   18.89%
+          absorbed by the wrap               29708   49.51%
+          escaped                                0    0.00%
+          reached the bounce limit of 10000      0    0.00%
+          all photons                        60000  100.00%
+
+        Dim regions, where too many events would be missed
+          none
+
+        PASS
+          The target is to detect 99% of events at a threshold of 20, which takes 31.8 photoelectrons on average.
+          The dimmest position, x=300 y=30 mm, gives 124.8 and detects 100.00%.
+          The timing target is 0.6 ns. Poorly timed slices: 0 of 2.
+
+        """,
+    }
+  })
+}
+
+test "a row's sensors can go to different ends, and a row of one is still numbered" with scenarios {
+  with_tool(() => {
+    side = row_entry("side", "top", `"x_mm": [56.667, 76.667]`, 3, "x", 133.333)
+      .replace("0.4", `0.25, "coupling_index": 1`)
+    bar = short_bar([side, row_entry("tip", "left", `"z_mm": [1, 4]`, 1, "z", 5.0)])
+      .replace(`"polished", "wrap": "foil"`, `"ground", "wrap": "ptfe"`)
+    ends: List<List<Text>> = [["side.1", "tip"], ["side.3"]]
+    write_file("side.json", timed(bar, trigger: 1, resolution: 2.0, ends: ends))
+    expect run_command("report side.json --photons 3000 --along 3 --across 1") == CommandResult {
+      exit_code: 0,
+      stdout: """
+        A 400 x 60 x 10 mm bar, tested at 3 x 1 positions with 3,000 photons each (seed 1)
+
+        Light along the bar: the share that enters a sensor, and photoelectrons per event (* is dim)
+             x mm  collected   y=30
+           66.667     60.67%  170.0   ##############################
+              200     54.77%  148.7   ###########################
+          333.333     55.90%  159.7   #############################
+
+        Arrival times at sensor "side.1", in ns
+             x mm  photoelectrons  sample  first  mean  spread
+           66.667            87.3     262   0.03  3.03    2.83
+              200            12.0      36   1.69  6.07    4.36
+          333.333            10.0      30   1.92  7.94    4.92
+
+        Arrival times at sensor "side.2", in ns
+             x mm  photoelectrons  sample  first  mean  spread
+           66.667            15.0      45   1.66  6.38    3.81
+              200            80.3     241   0.05  3.38    3.37
+          333.333            16.3      49   1.27  7.46    5.10
+
+        Arrival times at sensor "side.3", in ns
+             x mm  photoelectrons  sample  first  mean  spread
+           66.667            14.0      42   2.46  7.93    3.57
+              200            20.7      62   1.48  6.53    4.00
+          333.333           106.7     320   0.01  3.36    3.03
+
+        Arrival times at sensor "tip.1", in ns
+             x mm  photoelectrons  sample  first  mean  spread
+           66.667            53.7     161   0.48  4.73    3.73
+              200            35.7     107   1.36  5.71    3.52
+          333.333            26.7      80   1.99  6.16    2.87
+
+        Event timing at a trigger of 1 (* is poorly timed)
+             x mm  events timed  time ns  resolution ns  difference ns  position mm
+           66.667       100.00%    1.814          0.502         -3.457         48.1
+              200       100.00%    1.842          0.317         -0.564         30.4
+          333.333       100.00%    1.106          0.149          2.110         14.2
+
+        Fates
+          detected                           1435   15.94%
+          entered a sensor undetected        3705   41.17%
+          absorbed in the plastic            2118   23.53%
+          absorbed by the wrap               1742   19.36%
+          escaped                               0    0.00%
+          reached the bounce limit of 10000     0    0.00%
+          all photons                        9000  100.00%
+
+        Dim regions, where too many events would be missed
+          none
+
+        PASS
+          The target is to detect 99% of events at a threshold of 20, which takes 31.8 photoelectrons on average.
+          The dimmest position, x=200 y=30 mm, gives 148.7 and detects 100.00%.
+          The timing target is 2 ns. Poorly timed slices: 0 of 3.
+          The timing figures are rough. Raise --photons to be sure.
+
+        """,
+    }
+  })
+}
+
+test "a comparison ranks designs with a row at each end" with scenarios {
+  with_tool(() => {
+    for (file, edges, count, along, pitch) in [
+      ("two.json", `"y_mm": [12, 18], "z_mm": [2, 8]`, 2, "y", 30.0),
+      ("six.json", `"y_mm": [3, 9], "z_mm": [2, 8]`, 6, "y", 9.6),
+      ("layers.json", `"z_mm": [1.1, 4.5]`, 2, "z", 4.4),
+    ] {
+      bar = short_bar([
+        row_entry("near", "left", edges, count, along, pitch),
+        row_entry("far", "right", edges, count, along, pitch),
+      ])
+      write_file(file, timed(bar, trigger: 2, resolution: 0.5))
+    }
+
+    expect run_command("compare two.json six.json layers.json --photons 15000 --along 3 --across 2")
+      == CommandResult {
+        exit_code: 0,
+        stdout: """
+          Designs tested at 3 x 2 positions with 15,000 photons each (seed 1)
+            design       verdict  collected  mean p.e.  dimmest p.e.  events detected  spread ns  at bounce limit  events timed  resolution ns
+            layers.json  PASS        36.79%      147.2         140.6          100.00%       2.81                0       100.00%          0.084
+            six.json     PASS        25.95%      103.3         100.9          100.00%       4.03                0       100.00%          0.128
+            two.json     PASS        11.75%       46.5          44.6          100.00%       5.59                0       100.00%          0.343
+
+          """,
+      }
+  })
+}

@@ -1,6 +1,7 @@
 // How a timed design's sensors are wired and triggered, and the resolution that it has to reach.
 import ./detection { Count }
 import ./detector { Nanoseconds }
+import ./layout { Sensor }
 
 pub type Resolution = Nanoseconds where it > 0, "must be above 0"
 pub type Jitter = Nanoseconds where it >= 0, "can't be negative"
@@ -20,41 +21,52 @@ pub type Wiring {
 
 pub type Miswired = unknown(name: Text) | listed_twice(name: Text)
 
-pub fn Wiring.new(sensors: [Text], ends: [List<Text>]) -> Wiring {
-  // Ends are accepted exactly when each name in them is a sensor's, and is listed just once.
-  claim succeeds == every name in ends.flat_map(end => end) {
-    sensors.has(name) and ends.flat_map(end => end).count(other => other == name) == 1
-  }
+pub fn Wiring.new(sensors: [Sensor], ends: [List<Text>]) -> Wiring {
+  // Ends are accepted exactly when each name in them is a sensor's or a row's, and no sensor is
+  // listed twice, by either name.
+  claim succeeds
+    == ((every name in ends.flat_map(end => end) { sensors.any(sensor => sensor.answers_to(name)) })
+      and every sensor in sensors { listings(sensor, ends.flat_map(end => end)) <= 1 })
 
-  // A sensor leads to an end exactly when that end lists it.
+  // A sensor leads to an end exactly when that end lists it or its row.
   claim if succeeds {
-    result.end_count == ends.size and every sensor, name in sensors {
-      every end, names in ends { result.leads(sensor, end) == names.has(name) }
+    result.end_count == ends.size and every at, sensor in sensors {
+      every end, names in ends {
+        result.leads(at, end)
+          == (names.has(sensor.name) or (sensor.row is some(row) and names.has(row)))
+      }
     }
   }
 
   listed = ends.flat_map(end => end)
   for at, name in listed {
-    if not sensors.has(name) { fail Miswired.unknown(name) }
-    if listed[..at].has(name) { fail Miswired.listed_twice(name) }
+    if not sensors.any(sensor => sensor.answers_to(name)) { fail Miswired.unknown(name) }
+    again = sensors.first_where(sensor => sensor.answers_to(name) and lists(listed[..at], sensor))
+    if again is some(sensor) { fail Miswired.listed_twice(sensor.name) }
   }
 
-  prove every name in sensors { ends.count(end => end.has(name)) <= 1 } by {
-    listings_add_up(ends, name)
+  prove every sensor in sensors { ends.count(end => lists(end, sensor)) <= 1 } by {
+    listings_add_up(ends, sensor)
   }
 
   Wiring {
     end_count: ends.size,
-    end_of: sensors.map(name => ends.find_where(end => end.has(name))),
+    end_of: sensors.map(sensor => ends.find_where(end => lists(end, sensor))),
   }
+}
+
+fn lists(names: [Text], sensor: Sensor) -> Bool { names.any(name => sensor.answers_to(name)) }
+
+spec fn listings(sensor: Sensor, names: [Text]) -> Int {
+  names.count(name => sensor.answers_to(name))
 }
 
 pub spec fn Wiring.leads(self, sensor: Int, end: Int) -> Bool {
   @end_of.get(sensor) is some(some(wired)) and wired == end
 }
 
-proof fn listings_add_up(ends: [List<Text>], name: Text) {
-  claim ends.count(end => end.has(name)) <= ends.flat_map(end => end).count(other => other == name)
+proof fn listings_add_up(ends: [List<Text>], sensor: Sensor) {
+  claim ends.count(end => lists(end, sensor)) <= listings(sensor, ends.flat_map(end => end))
 
-  if not ends.is_empty() { listings_add_up(ends[..ends.size - 1], name) }
+  if not ends.is_empty() { listings_add_up(ends[..ends.size - 1], sensor) }
 }

@@ -76,7 +76,7 @@ fn any_ends() -> List<List<Text>> {
 }
 
 fn readout(ends: [List<Text>]) -> Readout {
-  wiring = Wiring(["left", "right"], ends)
+  wiring = Wiring(two_ended().layout.sensors, ends)
   Readout { wiring, trigger_photoelectrons: 2, resolution_ns: 1, jitter_ns: 0 }
 }
 
