@@ -12,9 +12,10 @@ import ./timing
 const graph_width = 30
 
 pub fn full(study: Study) -> Text uses nothing {
-  var sections: List<Text> = [heading(study), light(study)]
+  totals = List.filled_by(study.survey.grid.along.steps, slice => study.survey.slice_total(slice))
+  var sections: List<Text> = [heading(study), light(study, totals)]
   for sensor in 0..study.design.detector.layout.sensors.size {
-    sections.push(arrival_times(study, sensor))
+    sections.push(arrival_times(study, totals, sensor))
   }
 
   if study.design.timing is some(readout) { sections.push(event_timing(study, readout)) }
@@ -139,9 +140,8 @@ fn collected(total: Tally) -> Text {
   share(total.detected() + total.lost(:missed_by_sensor), total)
 }
 
-fn light(study: Study) -> Text {
+fn light(study: Study, totals: [Tally]) -> Text {
   grid = study.survey.grid
-  totals = List.filled_by(grid.along.steps, slice => study.survey.slice_total(slice))
   brightest = totals.map(total => total.detected()).max() else panic("a grid has a slice")
   places = List.filled_by(grid.across.steps, step => "y={millimeters(grid.across.middle(step))} ")
   var rows: List<List<Text>> = [["x mm", "collected"] + places]
@@ -165,11 +165,10 @@ fn light(study: Study) -> Text {
   )
 }
 
-fn arrival_times(study: Study, sensor: Size) -> Text {
+fn arrival_times(study: Study, totals: [Tally], sensor: Size) -> Text {
   along = study.survey.grid.along
   var rows: List<List<Text>> = [["x mm", "photoelectrons", "sample", "first", "mean", "spread"]]
-  for slice in 0..along.steps {
-    total = study.survey.slice_total(slice)
+  for slice, total in totals {
     arrivals = total.by_sensor[sensor]
     signal = study.design.target.signal(arrivals.count, total.launched)
     times: List<Text> = match arrivals.timing() {
