@@ -63,18 +63,62 @@ pub fn read(source: Str) -> Design {
 
 // Rows and sensors share one set of names, so that a name never means two things.
 fn sensors_of(entries: [SensorEntry], bar: Bar) -> List<Sensor> {
+  // Each entry's name is answered by all of the sensors that it stands for, and by no other.
+  claim if succeeds {
+    every entry in entries { entry.stands_for(called(entry.name, result), bar) }
+  }
+
   var names = Set<Text>()
-  for entry in entries {
+  for at, entry in entries {
+    invariant every done in 0..at { names.has(entries[done].name) }
+    invariant every later in 0..at {
+      every earlier in 0..later { entries[earlier].name != entries[later].name }
+    }
+
     if names.has(entry.name) { fail name_clash(entry.name, entries) }
     names.add(entry.name)
   }
 
-  sensors = entries.flat_map(entry => entry.sensors(bar))
-  for sensor in sensors {
-    if sensor.row is not none and names.has(sensor.name) { fail name_clash(sensor.name, entries) }
+  var sensors = List<Sensor>()
+  for at, entry in entries {
+    invariant every done in 0..at {
+      entries[done].stands_for(called(entries[done].name, sensors), bar)
+    }
+
+    invariant every later in at..entries.size { called(entries[later].name, sensors).is_empty() }
+
+    own = entry.sensors(bar)
+    if entry.row is not none and own.first_where(sensor => names.has(sensor.name)) is some(taken) {
+      fail name_clash(taken.name, entries)
+    }
+
+    prove every other in 0..entries.size {
+      if other != at { called(entries[other].name, own).is_empty() }
+    }
+
+    prove identical(called(entry.name, own), own)
+    spec before = sensors
+    sensors += own
+    prove every other in 0..entries.size {
+      identical(
+        called(entries[other].name, sensors),
+        if other == at { own } else { called(entries[other].name, before) },
+      )
+    }
   }
 
   sensors
+}
+
+spec fn called(name: Text, sensors: [Sensor]) -> [Sensor] {
+  sensors.filter(sensor => sensor.is_called(name))
+}
+
+spec fn SensorEntry.stands_for(self, sensors: [Sensor], bar: Bar) -> Bool {
+  @sensor(bar) returns first and match @row {
+    some(some(row)) => row.is_laid_out(sensors, first)
+    else => sensors.size == 1 and identical(sensors[0], first)
+  }
 }
 
 fn DesignFile.readout(self, sensors: [Sensor]) -> Readout? {
@@ -111,6 +155,13 @@ fn FinishEntry.resolved(self) -> Finish {
 }
 
 fn SensorEntry.sensors(self, bar: Bar) -> List<Sensor> {
+  claim if succeeds { @stands_for(result, bar) }
+  claim if succeeds {
+    every sensor in result {
+      if @row is none { sensor.name == @name and sensor.row is none } else { sensor.row == @name }
+    }
+  }
+
   first = @sensor(bar)
   given = @row else return [first]
   row = given else fail Refusal { reason: "sensor \"{@name}\": row can't be null" }

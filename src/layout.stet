@@ -14,7 +14,15 @@ pub data Sensor {
 }
 
 // Being in a row doesn't go by spelling, so "near" doesn't take in a lone "near.spare" or "near.7".
-pub fn Sensor.answers_to(self, name: Text) -> Bool { @name == name or @row == name }
+pub fn Sensor.answers_to(self, name: Text) -> Bool {
+  claim result == @is_called(name)
+
+  @name == name or @row == name
+}
+
+pub spec fn Sensor.is_called(self, name: Text) -> Bool {
+  @name == name or (@row is some(row) and row == name)
+}
 
 pub type Layout { pub readonly bar: Bar, pub readonly sensors: List<Sensor> }
   claim all_fit(@bar, @sensors)

@@ -25,7 +25,7 @@ pub fn Wiring.new(sensors: [Sensor], ends: [List<Text>]) -> Wiring {
   // Ends are accepted exactly when each name in them is a sensor's or a row's, and no sensor is
   // listed twice, by either name.
   claim succeeds
-    == ((every name in ends.flat_map(end => end) { sensors.any(sensor => sensor.answers_to(name)) })
+    == ((every name in ends.flat_map(end => end) { sensors.any(sensor => sensor.is_called(name)) })
       and every sensor in sensors { listings(sensor, ends.flat_map(end => end)) <= 1 })
 
   // A sensor leads to an end exactly when that end lists it or its row.
@@ -42,10 +42,15 @@ pub fn Wiring.new(sensors: [Sensor], ends: [List<Text>]) -> Wiring {
   for at, name in listed {
     if not sensors.any(sensor => sensor.answers_to(name)) { fail Miswired.unknown(name) }
     again = sensors.first_where(sensor => sensor.answers_to(name) and lists(listed[..at], sensor))
-    if again is some(sensor) { fail Miswired.listed_twice(sensor.name) }
+    if again is some(sensor) {
+      prove listings(sensor, listed[..at]) >= 1
+      prove listings(sensor, listed[..at + 1]) >= 2
+      prove listings(sensor, listed) >= 2
+      fail Miswired.listed_twice(sensor.name)
+    }
   }
 
-  prove every sensor in sensors { ends.count(end => lists(end, sensor)) <= 1 } by {
+  prove every sensor in sensors { ends.count(end => listings(sensor, end) > 0) <= 1 } by {
     listings_add_up(ends, sensor)
   }
 
@@ -55,10 +60,15 @@ pub fn Wiring.new(sensors: [Sensor], ends: [List<Text>]) -> Wiring {
   }
 }
 
-fn lists(names: [Text], sensor: Sensor) -> Bool { names.any(name => sensor.answers_to(name)) }
+fn lists(names: [Text], sensor: Sensor) -> Bool {
+  claim result == (listings(sensor, names) > 0)
+  claim result == (names.has(sensor.name) or (sensor.row is some(row) and names.has(row)))
+
+  names.any(name => sensor.answers_to(name))
+}
 
 spec fn listings(sensor: Sensor, names: [Text]) -> Int {
-  names.count(name => sensor.answers_to(name))
+  names.count(name => sensor.is_called(name))
 }
 
 pub spec fn Wiring.leads(self, sensor: Int, end: Int) -> Bool {
@@ -66,7 +76,7 @@ pub spec fn Wiring.leads(self, sensor: Int, end: Int) -> Bool {
 }
 
 proof fn listings_add_up(ends: [List<Text>], sensor: Sensor) {
-  claim ends.count(end => lists(end, sensor)) <= listings(sensor, ends.flat_map(end => end))
+  claim ends.count(end => listings(sensor, end) > 0) <= listings(sensor, ends.flat_map(end => end))
 
   if not ends.is_empty() { listings_add_up(ends[..ends.size - 1], sensor) }
 }
