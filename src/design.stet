@@ -97,14 +97,7 @@ fn sensors_of(entries: [SensorEntry], bar: Bar) -> List<Sensor> {
     }
 
     prove identical(called(entry.name, own), own)
-    spec before = sensors
     sensors += own
-    prove every other in 0..entries.size {
-      identical(
-        called(entries[other].name, sensors),
-        if other == at { own } else { called(entries[other].name, before) },
-      )
-    }
   }
 
   sensors

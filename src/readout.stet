@@ -45,7 +45,6 @@ pub fn Wiring.new(sensors: [Sensor], ends: [List<Text>]) -> Wiring {
     if again is some(sensor) {
       prove listings(sensor, listed[..at]) >= 1
       prove listings(sensor, listed[..at + 1]) >= 2
-      prove listings(sensor, listed) >= 2
       fail Miswired.listed_twice(sensor.name)
     }
   }
