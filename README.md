@@ -68,13 +68,26 @@ A rough surface is modeled as tiny V-shaped grooves, and a photon is followed fr
 
 The model has one wavelength, and no polarization, scattering inside the plastic, or sensor noise. It hasn't been calibrated against a real bar.
 
+## A row of sensors
+
+One entry can stand for a row of like sensors, as at each end of examples/rows.json:
+
+    {"name": "near", "face": "left", "y_mm": [3, 9], "z_mm": [2, 8], "efficiency": 0.4,
+     "row": {"count": 6, "along": "y", "pitch_mm": 9.6}}
+
+The first sensor has the entry's patch. Each of the others is the one before it, moved `pitch_mm` up the `along` axis, so the second here has y from 12.6 to 18.6. All have the entry's efficiency and coupling, and like any others they can't overlap or overhang.
+
+- **`row`** needs all three fields. `count` is a whole number from 1 to 100, `along` is one of the two of `x`, `y` and `z` that lie in the face, and `pitch_mm` is above 0.
+- **The sensors are named** `near.1`, `near.2` and so on, even in a row of one. They take the entry's place in the list, and each gets its own arrival table. The row's own name can't be another row's or any sensor's.
+- **Many sensors on a fine grid take memory.** A row of 100 takes 13 MB on the default grid, but 3.7 GB on one of 1,000 by 1,000, and twice that in a comparison.
+
 ## Timing whole events
 
 The spread of single photons is a poor guide to timing. Grinding examples/two-ended.json and wrapping it in PTFE improves its spread from 7.37 to 5.95 ns, yet it times mid-bar events about three times worse. To hold a design to a timing target, add this, as examples/timed.json does to that bar:
 
     "timing": {"ends": [["near"], ["far"]], "trigger_photoelectrons": 5, "resolution_ns": 0.2, "jitter_ns": 0.05}
 
-- **`ends`** has one or two lists of sensors that are wired together. None can be empty, and a sensor can only be listed once. One that's left out still counts as light.
+- **`ends`** has one or two lists of sensors that are wired together. A row's name stands for all of its sensors, so `[["near"], ["far"]]` also does for a row at each end, and a row's sensor can be listed by its own name instead. No list can be empty, and a sensor can only be listed once, by either name. One that's left out still counts as light.
 - **`trigger_photoelectrons`** is the count at which an end fires, from 1 to a billion.
 - **`resolution_ns`** is the target, and is above 0. **`jitter_ns`** is what each end's electronics add, and is 0 unless you give more. Both have up to three decimal places.
 
@@ -117,12 +130,13 @@ The figures have limits:
 Proved, for any run that finishes:
 - Every position gets the photons that were asked for, and each is counted under exactly one fate. One that reaches the bounce limit is counted apart, and never as signal or as a loss. The totals for the whole bar keep each fate's count. That the tracer gives a photon the right fate and sensor is only tested.
 - A set of patches is refused exactly when two of them share a point of a face, or one has a point off its face. Reading the patches from the file, and which dimensions each face has, are only tested.
+- A row has exactly `count` sensors, which differ only in name and place. The first has the entry's patch, and each of the others is exactly `pitch_mm` beyond the last. Reading a row from the file, which rows are refused, how the sensors are named, and where they go in the list are only tested.
 - A design passes exactly when every tested position meets the detection target, so the dimmest must, and no slice is poorly timed. One with a position where nothing was detected never passes. The formula that turns a position's count into a chance of detection is only tested, against published Poisson limits.
 - A position is marked as dim, and is in a dim region, exactly when it misses the target. So a design fails exactly when it has a dim region or a slice that's marked as poorly timed. That regions don't overlap, and their edges in millimeters, are only tested.
 - Every slice of a timed design is judged, and is marked as poorly timed exactly when its figures break the rule above. Working out those figures is only tested.
 - Adding `timing` leaves each position's fates and arrival statistics just the same, and so are the dim positions and the dimmest.
 - No photon counts twice toward timing: in each slice, an end has just as many arrival times as its own sensors detected photons, and the ends together have no more than were detected. That the times are those photons' own is only tested.
-- The names in `ends` are accepted exactly when each is a sensor's and is listed once, and a sensor is wired to just the end that lists it. Reading them from the file is only tested.
+- The names in `ends` are accepted exactly when each is a sensor's or a row's and no sensor is listed twice, and a sensor is wired to just the end that lists it or its row. A row's name takes in every one of its sensors, and no other. Reading them from the file is only tested.
 - The command never runs a timed design with less than an event's photons in a slice, and the least `--photons` that it works out is just enough. The message is only tested.
 - The position that's named as dimmest detected the fewest photons, and is the first of any that tie.
 - A comparison's ranking has each design once, with those that pass first, and then by the signal at the dimmest position. That ties keep their order is only tested.
@@ -139,6 +153,7 @@ Only tested:
 - The optics, against textbook results: Fresnel's reflectances, escape cones, a light guide and an integrating sphere.
 - Rough surfaces. At six roughnesses from 0 to 45 degrees, they leave even light even. At 12, 30 and 45 degrees, a box matches an integrating sphere to within 4%, which is what the test's sample can resolve. A polished box between mirrors doesn't mix its light enough for that formula to apply, and reads about 6% below it.
 - The presets and defaults above, the comparison that's shown at the top, and the example's timing table.
+- That a row of 100 on every face gives the same report as its 600 sensors written out by hand.
 - Where the positions are, and the statistics of arrival times.
 - The printed figures and warnings, against a plain list of every photon's fate, on grids of up to 4 x 4.
 - An end's firing time, against events that are drawn one by one, and against the gamma distribution at triggers up to 5,000.
