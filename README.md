@@ -79,7 +79,7 @@ The first sensor has the entry's patch. Each of the others is the one before it,
 
 - **`row`** needs all three fields. `count` is a whole number from 1 to 100, `along` is one of the two of `x`, `y` and `z` that lie in the face, and `pitch_mm` is above 0.
 - **The sensors are named** `near.1`, `near.2` and so on, even in a row of one. They take the entry's place in the list, and each gets its own arrival table. The row's own name can't be another row's or any sensor's.
-- **Many sensors on a fine grid take memory.** A row of 100 takes 13 MB on the default grid, but 3.7 GB on one of 1,000 by 1,000, and twice that in a comparison.
+- **Many sensors on a fine grid take memory.** A row of 100 takes 13 MB on the default grid, but 3.7 GB on one of 1,000 by 1,000, and a comparison takes twice that for each such design.
 
 ## Timing whole events
 
@@ -127,23 +127,30 @@ The figures have limits:
 
 ## What's proved, and what's tested
 
-Proved, for any run that finishes:
-- Every position gets the photons that were asked for, and each is counted under exactly one fate. One that reaches the bounce limit is counted apart, and never as signal or as a loss. The totals for the whole bar keep each fate's count. That the tracer gives a photon the right fate and sensor is only tested.
-- A set of patches is refused exactly when two of them share a point of a face, or one has a point off its face. Reading the patches from the file, and which dimensions each face has, are only tested.
-- A row has exactly `count` sensors, which differ only in name and place. The first has the entry's patch, and each of the others is exactly `pitch_mm` beyond the last. Reading a row from the file, which rows are refused, how the sensors are named, and where they go in the list are only tested.
-- A design passes exactly when every tested position meets the detection target, so the dimmest must, and no slice is poorly timed. One with a position where nothing was detected never passes. The formula that turns a position's count into a chance of detection is only tested, against published Poisson limits.
-- A position is marked as dim, and is in a dim region, exactly when it misses the target. So a design fails exactly when it has a dim region or a slice that's marked as poorly timed. That regions don't overlap, and their edges in millimeters, are only tested.
-- Every slice of a timed design is judged, and is marked as poorly timed exactly when its figures break the rule above. Working out those figures is only tested.
-- Adding `timing` leaves each position's fates and arrival statistics just the same, and so are the dim positions and the dimmest.
-- No photon counts twice toward timing: in each slice, an end has just as many arrival times as its own sensors detected photons, and the ends together have no more than were detected. That the times are those photons' own is only tested.
-- The names in `ends` are accepted exactly when each is a sensor's or a row's and no sensor is listed twice, and a sensor is wired to just the end that lists it or its row. A row's name takes in every one of its sensors, and no other. Reading them from the file is only tested.
-- The command never runs a timed design with less than an event's photons in a slice, and the least `--photons` that it works out is just enough. The message is only tested.
-- The position that's named as dimmest detected the fewest photons, and is the first of any that tie.
-- A comparison's ranking has each design once, with those that pass first, and then by the signal at the dimmest position. That ties keep their order is only tested.
-- The neighbors in a ranking that are picked as too close are exactly those that the rule above gives, each once and in order. A tie between two with the same verdict always counts. With more than one position, the logarithm's term is in floating point, so the limit is good to about 15 digits. The lines that name them are only tested.
-- The exit code is never 0 if a design that was run fails. Working out a command's verdict runs as many designs as you named. That they're the ones that you named, and the other exit codes, are only tested.
+The proofs cover any run that finishes. They begin once the design and options have been read, and stop at the results. So reading those in, handing them on to be run, and all printed text are only tested.
 
-The proofs stop at the results, and say nothing about the printed text.
+Proved about light:
+- Every position gets the photons that were asked for, and each is counted under exactly one fate. The count keeps photons at the bounce limit apart from signal and losses, and the whole bar's totals keep each fate's count. That the count is given each photon's true fate and sensor is only tested.
+- A position is marked as dim, and is in a dim region, exactly when it misses the detection target. The formula for its chance of detection is only tested, against published Poisson limits. So are the regions' edges in millimeters, and that regions don't overlap.
+- The position that's named as dimmest detected the fewest photons, and is the first of any that tie.
+
+Proved about sensors:
+- Patches are refused exactly when two of them overlap, or one overhangs its face. Which of the bar's dimensions each face has is only tested.
+- A row has exactly `count` sensors, which differ only in name and place. The first has the entry's patch, and each of the others is exactly `pitch_mm` beyond the last. Which rows are refused, their sensors' names, and their place in the list are only tested.
+- The names in `ends` are accepted exactly when each is a sensor's or a row's, and no sensor is listed twice. A sensor is wired only to the end that lists it or its row. A row's name takes in every one of its sensors, and no other.
+
+Proved about timing:
+- Every slice of a timed design is judged. It's marked as poorly timed exactly when it has no resolution, or one above `resolution_ns`, or times fewer than `detected_percent` of events. Working out those figures is only tested.
+- Adding `timing` changes no position's fates or arrival statistics, nor which positions are dim or dimmest.
+- In each slice, an end has as many arrival times as its own sensors detected photons, and the ends together have no more than were detected. That these are the photons' own times, each used once, is only tested.
+- A timed design is never run unless each slice launches at least `photons_per_event` photons. The least `--photons` that's worked out for a refusal is just enough.
+
+Proved about verdicts and rankings:
+- A design passes exactly when no tested position is dim and no slice is poorly timed. So its dimmest position has to meet the target, and it never passes if nothing was detected from some position.
+- A ranking has each design once, with those that pass first, and then by the signal at the dimmest position. That ties keep their order is only tested.
+- Two neighbors in a ranking are picked as too close exactly when the formula under "Designs that are too close to rank" says so, worked to about 15 digits. Each pair comes once, in the ranking's order. A tie between two with the same verdict always counts.
+- The exit code is never 0 if a design that was run fails. That it's 0 when they all pass, and what it is otherwise, are only tested.
+- Before a command reaches its verdict, it runs as many designs as you named.
 
 Checked by the compiler: running a design and writing its report can't read the clock, a file or any randomness but the seed's.
 
