@@ -36,15 +36,18 @@ fn SmallRun.lines(self, title: Str) -> List<Text> { printed.section(full(@study(
 
 data Flash { x: Int, y: Int, fates: List<Fate> }
 
-fn SmallRun.flashes(self) -> List<Flash> {
-  tracer = Tracer(design.read(lopsided).detector)
+fn SmallRun.flashes(self) -> List<Flash> { traced(design.read(lopsided), @plan()) }
+
+// The design has to be for a bar of the same size as `lopsided`.
+fn traced(tried: Design, plan: Plan) -> List<Flash> {
+  tracer = Tracer(tried.detector)
   var flashes = List<Flash>()
-  for slice in 0..@along {
-    for lane in 0..@across {
-      (x, y) = ((120 * slice + 60) / @along, (48 * lane + 24) / @across)
-      fates = List.filled_by(@photons, number => {
-        var rng = random.stream(@seed, flashes.size * @photons + number)
-        tracer.trace(F64(x), F64(y), 20, edit rng)
+  for slice in 0..plan.along {
+    for lane in 0..plan.across {
+      (x, y) = ((120 * slice + 60) / plan.along, (48 * lane + 24) / plan.across)
+      fates = List.filled_by(plan.photons, number => {
+        var rng = random.stream(plan.seed, flashes.size * plan.photons + number)
+        tracer.trace(F64(x), F64(y), plan.bounce_limit, edit rng)
       })
 
       flashes.push(Flash { x, y, fates })
@@ -285,9 +288,11 @@ test "a comparison is each design's own row and warnings, and then the close pai
 
 type Ends = lid_alone | together | end_then_lid | lid_then_end
 
-// `lopsided` with timing. The command refuses a run whose slices launch less than an event.
+// `lopsided` with timing.
 data TimedRun { run: SmallRun, ends: Ends, trigger: Few, resolution_ns: Few, percent: Dozens }
-  where run.photons * run.across >= 10
+
+// The command refuses a run whose positions launch less than an event, which is 10 photons.
+fn TimedRun.plan(self) -> Plan { Plan { ..@run.plan(), photons: 5 + 5 * @run.photons } }
 
 fn TimedRun.sensors(self) -> List<List<Int>> {
   match @ends {
@@ -298,13 +303,16 @@ fn TimedRun.sensors(self) -> List<List<Int>> {
   }
 }
 
-fn TimedRun.study(self) -> Study {
+fn TimedRun.design(self) -> Design {
   names = @sensors().map(end => end.map(sensor => ["end", "lid"][sensor]))
   fields = "\"ends\": {json.encode(names)}, \"trigger_photoelectrons\": {@trigger},"
     + " \"resolution_ns\": {@resolution_ns}, \"jitter_ns\": 0.5"
-  source = lopsided.replace(`percent": 90`, "percent\": {@percent}}, \"timing\": \{{fields}")
-  Study.run(design.read(source), @run.plan())
+  design.read(lopsided.replace(`percent": 90`, "percent\": {@percent}}, \"timing\": \{{fields}"))
 }
+
+fn TimedRun.study(self) -> Study { Study.run(@design(), @plan()) }
+
+fn TimedRun.flashes(self) -> List<Flash> { traced(@design(), @plan()) }
 
 fn at_least(count: Int, expected: F64) -> F64 {
   var short = 0.0
@@ -312,10 +320,15 @@ fn at_least(count: Int, expected: F64) -> F64 {
   1.0 - short * (-expected).exp()
 }
 
-data PlainSlice { x: Int, percent: F64, time: F64?, resolution: F64?, difference: F64?, blur: F64? }
+data PlainPosition {
+  percent: F64,
+  time: F64? = none,
+  resolution: F64? = none,
+  difference: F64? = none,
+}
 
-fn TimedRun.slice(self, flashes: [Flash]) -> PlainSlice {
-  fates = all_fates(flashes)
+fn TimedRun.position(self, flash: Flash) -> PlainPosition {
+  fates = flash.fates
   var percent = 100.0, known = List<(F64, F64)>()
   for end in @sensors() {
     times = end.flat_map(sensor => times_at(sensor, fates)).sorted()
@@ -329,30 +342,50 @@ fn TimedRun.slice(self, flashes: [Flash]) -> PlainSlice {
     known.push((middle, (variance + 0.25).sqrt()))
   }
 
-  blank = PlainSlice {
-    x: flashes[0].x,
-    percent,
-    time: none,
-    resolution: none,
-    difference: none,
-    blur: none,
-  }
-
   match known {
-    [(time, width)] if @sensors().size == 1 => PlainSlice { ..blank, time, resolution: width }
-    [(t1, r1), (t2, r2)] => PlainSlice {
-      ..blank,
+    [(time, width)] if @sensors().size == 1 => PlainPosition { percent, time, resolution: width }
+    [(t1, r1), (t2, r2)] => PlainPosition {
+      percent,
       time: (t1 + t2) / 2.0,
       resolution: r1.hypot(r2) / 2.0,
       difference: t1 - t2,
-      blur: r1.hypot(r2),
     }
-    else => blank
+    else => PlainPosition { percent }
+  }
+}
+
+data PlainSlice { x: Int, percent: F64, time: F64?, resolution: F64?, difference: F64?, blur: F64? }
+
+fn if_all_known(figures: [F64?]) -> List<F64>? {
+  if figures.has(none) { none } else { figures.filter_map(figure => figure) }
+}
+
+fn squares(figures: [F64]) -> List<F64> { figures.map(figure => figure * figure) }
+
+// README.md's sqrt(W + max(0, B - 2W/k)), where B is the variance of the figures.
+fn TimedRun.root(self, w: F64, figures: [F64]) -> F64 {
+  b = mean(squares(figures)) - mean(figures).powi(2)
+  k = F64(@plan().photons) / 10.0
+  (w + max(0.0, b - 2.0 * w / k)).sqrt()
+}
+
+fn TimedRun.slice(self, flashes: [Flash]) -> PlainSlice {
+  positions = flashes.map(flash => @position(flash))
+  times = if_all_known(positions.map(position => position.time))
+  differences = if_all_known(positions.map(position => position.difference))
+  w = mean(squares(positions.filter_map(position => position.resolution)))
+  PlainSlice {
+    x: flashes[0].x,
+    percent: positions.map(position => position.percent).min() else panic("there's a position"),
+    time: times.map(known => mean(known)),
+    resolution: times.map(known => @root(w, known)),
+    difference: differences.map(known => mean(known)),
+    blur: differences.map(known => @root(4.0 * w, known)),
   }
 }
 
 fn TimedRun.slices(self) -> List<PlainSlice> {
-  flashes = @run.flashes()
+  flashes = @flashes()
   flashes.chunks(@run.across).map(slice => @slice(slice))
 }
 
@@ -398,7 +431,7 @@ test "the timing table has each slice's own figures, and marks the poor ones" (t
 
 test "a timed design passes exactly when nothing is dim or poorly timed" (timed: TimedRun) {
   poor = timed.slices().count(slice => timed.is_poor(slice))
-  is_dim = darkest(timed.run.flashes()).percent_seen() < F64(timed.percent)
+  is_dim = darkest(timed.flashes()).percent_seen() < F64(timed.percent)
   verdict = if is_dim or poor > 0 { "FAIL" } else { "PASS" }
   expect printed.section(full(timed.study()), verdict)[2]
     == "The timing target is {timed.resolution_ns} ns."
@@ -407,7 +440,7 @@ test "a timed design passes exactly when nothing is dim or poorly timed" (timed:
 
 test "a comparison shows a timed design's worst slices" (timed: TimedRun) {
   slices = timed.slices()
-  output = comparison([Candidate { name: "bar", study: timed.study() }], timed.run.plan())
+  output = comparison([Candidate { name: "bar", study: timed.study() }], timed.plan())
   row = printed.section(output, "Designs")[1]
   [.., lowest, worst] = row.words().list() else panic("a row has columns")
   expect_shown(lowest, slices.map(slice => slice.percent).min())

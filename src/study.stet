@@ -2,6 +2,7 @@
 import ./design { Design }
 import ./detection { Target }
 import ./readout { Readout }
+import ./sample { detected_at }
 import ./regions { Region }
 import ./survey { Divisions, PhotonCount, Plan, Survey }
 import ./tally { Tally }
@@ -39,6 +40,14 @@ pub type Study {
     }
   }
 
+  // A timed design never passes while any position's own light times too few of its events.
+  claim if @verdict.passes and @design.timing is some(readout) {
+    every cell in @survey.cells {
+      percent_firing(readout.wiring.end_count, cell, readout, @design.target)
+        >= @design.target.detected_percent
+    }
+  }
+
   // No position is dimmer than the one that's named, and none before it is as dim.
   claim @verdict.dimmest < @survey.cells.size
   claim every at, cell in @survey.cells {
@@ -54,6 +63,16 @@ spec fn meets(target: Target, cell: Tally) -> Bool {
 spec fn is_well_timed(slice: SliceTiming, readout: Readout, target: Target) -> Bool {
   resolution = slice.resolution_ns else return false
   resolution <= F64(readout.resolution_ns) and slice.percent_timed >= target.detected_percent
+}
+
+// The share of a position's events in which each of the first `ends` reaches the trigger.
+spec fn percent_firing(ends: Int, cell: Tally, readout: Readout, target: Target) -> F64 {
+  if ends <= 0 { return 100.0 }
+  photons = Size.of(detected_at(ends - 1, readout.wiring, cell)) else return 0.0
+  percent_firing(ends - 1, cell, readout, target) * detection.chance_of_reaching(
+    readout.trigger_photoelectrons,
+    target.signal(photons, cell.launched),
+  )
 }
 
 // The least `--photons` that a design can be run with. In a timed design, a slice has to launch a
