@@ -16,6 +16,7 @@ None.
 10. No photon counts twice toward timing.
 11. A row has exactly `count` sensors, all alike, and each exactly `pitch_mm` beyond the last.
 12. A row's name in `ends` takes in every one of its sensors, and no other.
+13. A timed design never passes while any tested position times fewer than `detected_percent` of its events.
 
 ## Other rules
 - The bar is cut into equal cells, and each is tested at its middle, so the very edges aren't tested. A dim region is a rectangle of whole cells.
@@ -34,7 +35,7 @@ None.
 - The verdict goes by the estimate. A pass comes with a sampling warning if the dimmest position is within two standard errors of the target. Bad luck at any position can fail a design, so a failure is allowed more: the square root of 4 + 2 ln(positions), which is 3.5 on the default grid.
 - A failing verdict comes with a warning if detecting the photons at the bounce limit would have made it pass, or would have brought it within sampling error of the target. That goes by the position that would then be dimmest, which needn't be the one that's dimmest now.
 - So that counts can't overflow, the grid is at most 1,000 by 1,000, and photons, bounces, the threshold and the trigger are each at most a billion. A refractive index is from 1 to 10, and a roughness from 0 to 45 degrees.
-- A timed design is refused if a slice would launch fewer photons than `photons_per_event`, and gets a last warning if fewer than 30 times as many. `"timing": null` is refused, and isn't taken to mean an untimed design.
+- `"timing": null` is refused, and isn't taken to mean an untimed design.
 - A slice is poorly timed if it has no resolution, or one above `resolution_ns`, or times fewer than `detected_percent` of events. That goes by the figures before they're rounded.
 - A difference that rounds to zero is shown as `0.000`, with no sign.
 - A run with no timed design keeps no photon's time, so its memory doesn't grow with `--photons`.

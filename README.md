@@ -95,35 +95,38 @@ The spread of single photons is a poor guide to timing. Grinding examples/two-en
 
     Event timing at a trigger of 5 (* is poorly timed)
       x mm  events timed  time ns  resolution ns  difference ns  position mm
-       100       100.00%    3.229          0.128         -4.904         20.9
-       300       100.00%    3.268          0.114         -2.405         18.6
-       500       100.00%    3.237          0.124          0.012         20.3
-       700       100.00%    3.237          0.120          2.388         19.6
-       900       100.00%    3.223          0.124          4.905         20.3
+       100       100.00%    3.228          0.128         -4.901         21.0
+       300       100.00%    3.268          0.114         -2.404         18.7
+       500       100.00%    3.239          0.124          0.014         20.3
+       700       100.00%    3.238          0.119          2.390         19.6
+       900       100.00%    3.226          0.125          4.910         20.5
 
-Each row is a slice, which pools all the positions at one x. In an event there, each end independently gets a Poisson number of photoelectrons, whose mean is its sensors' summed signal. Each arrives at the time of one of that end's detected photons, drawn evenly and with replacement. The figures are worked out exactly from those photons, with no further sampling.
+Each row is a slice, which is all the positions at one x. Each position is timed by its own photons. In an event there, each end independently gets a Poisson number of photoelectrons, whose mean is its sensors' summed signal. Each arrives at the time of one of that end's detected photons, drawn evenly and with replacement. The figures are worked out exactly from those photons, with no further sampling.
 
 An end's time is its mean firing time, among the events where it fires. Its resolution r is the square root of that firing time's variance plus the jitter's square. It has neither if it detected under two photons, or fires in under 1% of events, and a figure that needs them then shows `-`.
 
-| Figure | What it is |
-|-|-|
-| `events timed` | The chance that every end fires |
-| `time ns` | The mean of the ends' times |
-| `resolution ns` | A lone end's r, or sqrt(r1^2 + r2^2) / 2 for two |
-| `difference ns` | The first end's time minus the second's |
-| `position mm` | How well the difference locates the particle: sqrt(r1^2 + r2^2) over the size of the difference's least-squares slope against x. It needs two slices with a difference, and a slope that isn't 0 |
+| Figure | At a position | In a slice |
+|-|-|-|
+| `events timed` | The chance that every end fires | Its positions' lowest |
+| `time ns` | The mean of the ends' times | Their mean |
+| `resolution ns` | A lone end's r, or sqrt(r1^2 + r2^2) / 2 for two | sqrt(W + max(0, B - 2W/k)) |
+| `difference ns` | The first end's time minus the second's | Their mean |
+
+W is the mean of the positions' squared resolutions, B is the variance of their times (dividing by their number), and k is `--photons` over `photons_per_event`. Taking off 2W/k keeps luck from failing narrow bars. A slice lacks a figure if any of its positions does.
+
+`position mm` is how well the difference locates the particle. It's that same root, with 4W for W and the differences' variance for B, over the size of the difference's least-squares slope against x. It needs two slices with a difference, and a slope that isn't 0.
 
 A slice is poorly timed if it has no resolution, or one above `resolution_ns`, or times fewer than `detected_percent` of events. Any such slice fails the design. Those two figures show more places where rounding would put them on the wrong side of their target. If any design is timed, `compare` shows each one's lowest `events timed` and worst `resolution ns`, which is `-` if any slice has none. An untimed design has `-` for both.
 
 The figures have limits:
-- **They're only as good as the sample,** since the trigger goes by its earliest few photons. A slice launches `--photons` times `--across`. The design is refused if that's under `photons_per_event`, and is called rough if it's under 30 times as many.
-- **Luck tends to make the worst slice look worse.** Over ten seeds, the example's worst resolution is 0.149 to 0.162 ns at the default options, which are rough, and 0.130 to 0.143 ns with `--photons 200000`. So try other seeds when a figure is near its target.
+- **They're only as good as the sample,** since the trigger goes by its earliest few photons. The design is refused if `--photons` is under `photons_per_event`, and its figures are called rough if `--photons` times `--across` is under 30 times as many.
+- **Luck tends to make the worst slice look worse.** Over ten seeds, the example's worst resolution is 0.154 to 0.190 ns at the default options, which are rough, and 0.132 to 0.144 ns with `--photons 200000`. So try other seeds when a figure is near its target.
 - **No warning says that timing is a close call,** or that the bounce limit affected it. Those two warnings and the dim regions go by light alone.
 - **A ranking doesn't favor the better resolution.** It goes by the verdict, and then by the dimmest signal.
-- A resolution is a standard deviation at one x. It leaves out how `time ns` changes along the bar, which is large for a lone end. Pooling also hides how events differ across the bar's width.
+- A resolution is a standard deviation at one x. It leaves out how `time ns` changes along the bar, which is large for a lone end. It only sees the bar's width at the tested positions, so `--across 1` hides how events differ across it.
 - `position mm` uses one slope for the whole bar, so it misleads where the difference isn't a straight line.
 - An end just counts photoelectrons. There's no pulse shape, dark count or coincidence window.
-- A timed run holds one slice's arrival times, at about 16 bytes for each photon that its ends detect. A hundred million take 1.5 GB.
+- A timed run holds at most one slice's arrival times, at about 16 bytes for each photon that its ends detect. A hundred million take 1.5 GB.
 
 ## What's proved, and what's tested
 
@@ -140,10 +143,11 @@ Proved about sensors:
 - The names in `ends` are accepted exactly when each is a sensor's or a row's, and no sensor is listed twice. A sensor is wired only to the end that lists it or its row. A row's name takes in every one of its sensors, and no other.
 
 Proved about timing:
-- Every slice of a timed design is judged. It's marked as poorly timed exactly when it has no resolution, or one above `resolution_ns`, or times fewer than `detected_percent` of events. Working out those figures is only tested.
+- Every slice of a timed design is judged. It's marked as poorly timed exactly when it has no resolution, or one above `resolution_ns`, or times fewer than `detected_percent` of events. Working out a resolution and the other times is only tested.
+- A timed design never passes while any tested position's own light would fire every end in fewer than `detected_percent` of its events. The formula for an end's chance of firing is only tested.
 - Adding `timing` changes no position's fates or arrival statistics, nor which positions are dim or dimmest.
-- In each slice, an end has as many arrival times as its own sensors detected photons, and the ends together have no more than were detected. That these are the photons' own times, each used once, is only tested.
-- A timed design is never run unless each slice launches at least `photons_per_event` photons. The least `--photons` that's worked out for a refusal is just enough.
+- At each position, an end has as many arrival times as its own sensors detected photons, and the ends together have no more than were detected. That these are the photons' own times, each used once, is only tested.
+- A timed design is never run unless each position launches at least `photons_per_event` photons. The least `--photons` that's worked out for a refusal is just enough.
 
 Proved about verdicts and rankings:
 - A design passes exactly when no tested position is dim and no slice is poorly timed. So its dimmest position has to meet the target, and it never passes if nothing was detected from some position.

@@ -1,4 +1,4 @@
-// Works out how often and when an end fires, from the photons that it detected in one slice.
+// Works out how often and when an end fires, from the photons that it detected from one position.
 import parallel
 import ./detection { Count, Target }
 
@@ -14,7 +14,14 @@ pub data Firing {
   time: FiringTime?,
 }
 
-// `arrivals` are the times of the end's detected photons, of the `launched` in the slice.
+// Its chance is that of its own sample's signal reaching the trigger.
+pub spec fn Firing.goes_by_signal(self, launched: Size, target: Target, trigger: Count) -> Bool {
+  signal = target.signal(@sample, launched)
+  detection.chance_of_reaching(trigger, signal) returns _
+    and identical(@chance, detection.chance_of_reaching(trigger, signal))
+}
+
+// `arrivals` are the times of the end's detected photons, of the `launched` from the position.
 //
 // In an event, the photoelectrons that take their times from the n earliest photons are themselves
 // a Poisson number, whose mean is those photons' signal. The end has fired by the nth time just
@@ -26,6 +33,7 @@ pub fn Firing.new(
   trigger: Count,
 ) -> Firing {
   claim result.sample == old arrivals.size
+  claim result.goes_by_signal(launched, target, trigger)
 
   sample = arrivals.size
   counter = Counter { launched, target, trigger }

@@ -29,10 +29,10 @@ data Unusable { message: Text }
 fn load(file: cli.File, plan: Plan) -> Design {
   source = io.read_text(file.path()) catch e { fail Unusable { message: "{e.unquoted()}" } }
   loaded = design.read(source) catch e { fail Unusable { message: "{file}: {e.reason}" } }
-  least = least_photons(loaded, plan.across)
+  least = least_photons(loaded)
   if plan.photons < least {
     fail Unusable {
-      message: "{file}: timing needs each slice to launch a whole event's photons."
+      message: "{file}: timing needs each position to launch a whole event's photons."
         + " Raise --photons to at least {least}.",
     }
   }
@@ -49,9 +49,9 @@ fn run(command: Command) -> (Text, Bool) {
   // A pass can't come from running fewer designs than were named.
   claim if succeeds { Study.run.calls.size == command.design_count() }
 
-  // No timed design is run with less than an event's photons in a slice.
+  // No timed design is run with less than an event's photons from each position.
   claim before Study.run(tried, plan) {
-    tried.timing is none or plan.photons * plan.across >= tried.target.photons_per_event
+    tried.timing is none or plan.photons >= tried.target.photons_per_event
   }
 
   match command {

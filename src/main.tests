@@ -470,18 +470,18 @@ test "a sensor that's wired to both ends is refused by name" with scenarios {
 
 test "a timed design with too few photons is refused, with the least that would do" with scenarios {
   command = each("report bar.json", "compare untimed.json bar.json")
-  (across, least) = each((3, 167), (2, 250))
+  across = each(3, 2)
   with_tool(() => {
     write_file("untimed.json", untimed_bar)
     write_file("bar.json", timed_bar())
     grid = "--along 2 --across {across}"
-    expect run_command("{command} --photons {least - 1} {grid}") == CommandResult {
+    expect run_command("{command} --photons {each(166, 499)} {grid}") == CommandResult {
       exit_code: 2,
-      stderr: "scintillator: bar.json: timing needs each slice to launch a whole event's photons."
-        + " Raise --photons to at least {least}.\n",
+      stderr: "scintillator: bar.json: timing needs each position to launch a whole event's photons."
+        + " Raise --photons to at least 500.\n",
     }
 
-    expect run_command("{command} --photons {least} {grid}").stderr == ""
+    expect run_command("{command} --photons 500 {grid}").stderr == ""
   })
 }
 
@@ -513,9 +513,9 @@ test "a timed design's report has a table of event timing, and the timing target
 
         Event timing at a trigger of 3 (* is poorly timed)
           x mm  events timed  time ns  resolution ns  difference ns  position mm
-           100       100.00%    2.087          0.150         -2.511         24.1
-           300       100.00%    2.121          0.137          0.024         22.1
-           500       100.00%    2.078          0.142          2.451         22.9
+           100       100.00%    2.090          0.148         -2.516         23.8
+           300       100.00%    2.122          0.136          0.025         21.9
+           500       100.00%    2.078          0.143          2.450         23.0
 
         Fates
           detected                            6687   14.86%
@@ -1109,8 +1109,8 @@ test "a comparison ranks designs with a row at each end" with scenarios {
           Designs tested at 3 x 2 positions with 15,000 photons each (seed 1)
             design       verdict  collected  mean p.e.  dimmest p.e.  events detected  spread ns  at bounce limit  events timed  resolution ns
             layers.json  PASS        36.79%      147.2         140.6          100.00%       2.81                0       100.00%          0.084
-            six.json     PASS        25.95%      103.3         100.9          100.00%       4.03                0       100.00%          0.128
-            two.json     PASS        11.75%       46.5          44.6          100.00%       5.59                0       100.00%          0.343
+            six.json     PASS        25.95%      103.3         100.9          100.00%       4.03                0       100.00%          0.130
+            two.json     PASS        11.75%       46.5          44.6          100.00%       5.59                0       100.00%          0.346
 
           """,
       }

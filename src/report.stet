@@ -120,7 +120,7 @@ fn Candidate.row(self) -> List<Text> {
 fn worst_timing(study: Study) -> List<Text> {
   readout = study.design.timing else return ["-", "-"]
   lowest = study.timings.map(slice => slice.percent_timed).min() else panic("a grid has a slice")
-  resolutions = study.timings.filter_map(slice => slice.resolution_ns)
+  resolutions = study.timings.filter_map(slice => slice.resolution_ns())
   worst = if resolutions.size == study.timings.size { resolutions.max() } else { none }
   [percent_beside(lowest, study.design.target.detected_percent), resolution(worst, readout)]
 }
@@ -193,9 +193,9 @@ fn event_timing(study: Study, readout: Readout) -> Text {
     rows.push([
       millimeters(along.middle(slice)),
       percent_beside(figures.percent_timed, study.design.target.detected_percent),
-      nanoseconds(figures.time_ns),
-      resolution(figures.resolution_ns, readout),
-      nanoseconds(figures.difference_ns),
+      nanoseconds(figures.time?.mean_ns),
+      resolution(figures.resolution_ns(), readout),
+      nanoseconds(figures.difference?.mean_ns),
       position_errors[slice]?.to_fixed(1) else "-",
       if study.verdict.is_poorly_timed[slice] { "*" } else { "" },
     ])

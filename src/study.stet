@@ -1,19 +1,22 @@
 // A design, with its survey and the verdict on that survey.
+part proofs/study
+
 import ./design { Design }
 import ./detection { Target }
+import ./firing { Firing }
 import ./readout { Readout }
-import ./sample { detected_at }
 import ./regions { Region }
-import ./survey { Divisions, PhotonCount, Plan, Survey }
+import ./sample { detected_at, go_by_signal }
+import ./survey { PhotonCount, Plan, Survey, counts_once }
 import ./tally { Tally }
-import ./timing { SliceTiming }
+import ./timing { EventTiming, percent_all_fire }
 import ./verdict { Brightness, Verdict }
 
 pub type Study {
   pub readonly design: Design,
   pub readonly plan: Plan,
   pub readonly survey: Survey,
-  pub readonly timings: List<SliceTiming>,  // for each slice, if the design is timed
+  pub readonly timings: List<EventTiming>,  // for each slice, if the design is timed
   pub readonly verdict: Verdict,
 }
   // The survey is the one that the plan asks for, and it spans the design's bar.
@@ -42,10 +45,7 @@ pub type Study {
 
   // A timed design never passes while any position's own light times too few of its events.
   claim if @verdict.passes and @design.timing is some(readout) {
-    every cell in @survey.cells {
-      percent_firing(readout.wiring.end_count, cell, readout, @design.target)
-        >= @design.target.detected_percent
-    }
+    every cell in @survey.cells { times_enough(cell, readout, @design.target) }
   }
 
   // No position is dimmer than the one that's named, and none before it is as dim.
@@ -60,9 +60,13 @@ spec fn meets(target: Target, cell: Tally) -> Bool {
     >= target.detected_percent
 }
 
-spec fn is_well_timed(slice: SliceTiming, readout: Readout, target: Target) -> Bool {
-  resolution = slice.resolution_ns else return false
+spec fn is_well_timed(slice: EventTiming, readout: Readout, target: Target) -> Bool {
+  resolution = slice.time?.deviation_ns else return false
   resolution <= F64(readout.resolution_ns) and slice.percent_timed >= target.detected_percent
+}
+
+spec fn times_enough(cell: Tally, readout: Readout, target: Target) -> Bool {
+  percent_firing(readout.wiring.end_count, cell, readout, target) >= target.detected_percent
 }
 
 // The share of a position's events in which each of the first `ends` reaches the trigger.
@@ -75,15 +79,14 @@ spec fn percent_firing(ends: Int, cell: Tally, readout: Readout, target: Target)
   )
 }
 
-// The least `--photons` that a design can be run with. In a timed design, a slice has to launch a
-// whole event's photons, or each one that's detected would stand for several photoelectrons.
-pub fn least_photons(design: Design, across: Divisions) -> PhotonCount {
+// The least `--photons` that a design can be run with. In a timed design, a position has to launch
+// a whole event's photons, or each one that's detected would stand for several photoelectrons.
+pub fn least_photons(design: Design) -> PhotonCount {
   claim every photons: PhotonCount {
-    (photons < result)
-      == (design.timing is not none and photons * across < design.target.photons_per_event)
+    (photons < result) == (design.timing is not none and photons < design.target.photons_per_event)
   }
 
-  if design.timing is none { 1 } else { design.target.photons_per_event.ceil_div(across) }
+  if design.timing is none { 1 } else { design.target.photons_per_event }
 }
 
 pub fn Study.run(design: Design, plan: Plan) -> Study uses nothing {
@@ -94,11 +97,26 @@ pub fn Study.run(design: Design, plan: Plan) -> Study uses nothing {
     none => survey.run(design.detector, plan)
   }
 
-  var timings = List<SliceTiming>(), is_poorly_timed = List<Bool>()
+  var timings = List<EventTiming>(), is_poorly_timed = List<Bool>()
   if design.timing is some(readout) {
-    timings = surveyed.firings.map(ends => SliceTiming(ends, readout.jitter_ns))
+    timings = List.filled_by(plan.along, slice => {
+      slice_timing(surveyed, slice, plan, readout, design.target)
+    })
+
     is_poorly_timed =
       timings.map(slice => not slice.meets(readout.resolution_ns, design.target.detected_percent))
+    prove every at, cell in surveyed.cells {
+      is_poorly_timed[at / plan.across] or times_enough(cell, readout, design.target)
+    } by {
+      fires_by_own_light(
+        surveyed.firings[at],
+        readout.wiring.end_count,
+        cell,
+        readout,
+        design.target,
+      )
+      prove 0 <= at / plan.across < plan.along
+    }
   }
 
   detected = surveyed.cells.map(cell => cell.detected())
@@ -109,6 +127,24 @@ pub fn Study.run(design: Design, plan: Plan) -> Study uses nothing {
     timings,
     verdict: verdict.judge(detected, plan.photons, design.target, is_poorly_timed),
   }
+}
+
+fn slice_timing(
+  surveyed: Survey,
+  slice: Int,
+  plan: Plan,
+  readout: Readout,
+  target: Target,
+) -> EventTiming {
+  claim if result.percent_timed >= target.detected_percent {
+    every cell in slice * plan.across..(slice + 1) * plan.across {
+      percent_all_fire(surveyed.firings[cell]) >= target.detected_percent
+    }
+  }
+
+  firings = surveyed.firings[slice * plan.across..(slice + 1) * plan.across]
+  positions = firings.map(ends => EventTiming.of_position(ends, readout.jitter_ns))
+  EventTiming.of_slice(positions, plan.events(target))
 }
 
 // Adding `timing` changes nothing that the light figures, arrival tables and dim regions come from.

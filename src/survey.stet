@@ -10,7 +10,7 @@ import ./firing { Firing }
 import ./geometry { Bar, Extent }
 import ./photon { Loss, Tracer }
 import ./readout { Readout, Wiring }
-import ./sample { Sample, detected_at }
+import ./sample { Sample, detected_at, go_by_signal }
 import ./tally { Tally }
 
 // These limits let an Int number every photon of a survey.
@@ -27,6 +27,9 @@ pub data Plan {
 }
 
 pub Plan is cli.Cli
+
+// The number of events whose photons each position launches, which is README.md's k.
+pub fn Plan.events(self, target: Target) -> F64 { F64(@photons) / F64(target.photons_per_event) }
 
 // One side of the bar, cut into equal steps.
 pub data Ruler { extent: Extent, steps: Divisions }
@@ -54,7 +57,7 @@ pub type Survey {
   pub readonly grid: Grid,
   pub readonly photons: PhotonCount,
   pub readonly cells: List<Tally>,
-  pub readonly firings: List<List<Firing>> = [],  // each slice's ends, if the design is timed
+  pub readonly firings: List<List<Firing>> = [],  // each cell's ends, if the design is timed
 }
   // No position is skipped, and none of its photons is dropped or counted twice.
   claim @cells.size == @grid.along.steps * @grid.across.steps
@@ -76,19 +79,18 @@ pub fn run(detector: Detector, plan: Plan) -> Survey {
 pub fn run_timed(detector: Detector, plan: Plan, target: Target, readout: Readout) -> Survey {
   claim result.photons == plan.photons and result.grid == Grid(detector.layout.bar, plan)
   claim are_flashes(result.cells, 0, detector, plan, result.grid, readout.wiring)
-  claim result.firings.size == plan.along
-  claim every slice, ends in result.firings {
-    counts_once(ends, readout.wiring, result.cells[slice * plan.across..(slice + 1) * plan.across])
-  }
+  claim result.firings.size == result.cells.size
+  claim every cell, ends in result.firings { counts_once(ends, readout.wiring, result.cells[cell]) }
+  claim every ends in result.firings { go_by_signal(ends, plan.photons, target, readout) }
 
   grid = Grid(detector.layout.bar, plan)
   var cells = List<Tally>(), firings = List<List<Firing>>()
   for slice in 0..plan.along {
-    invariant cells.size == slice * plan.across and firings.size == slice
+    invariant cells.size == slice * plan.across and firings.size == cells.size
 
     (tallies, ends) = time_slice(detector, plan, grid, slice, target, readout)
     cells += tallies
-    firings.push(ends)
+    firings += ends
   }
 
   Survey { grid, photons: plan.photons, cells, firings }
@@ -101,18 +103,19 @@ fn time_slice(
   slice: Int,
   target: Target,
   readout: Readout,
-) -> (List<Tally>, List<Firing>) {
+) -> (List<Tally>, List<List<Firing>>) {
   claim result.0.size == plan.across and every cell in result.0 { cell.launched == plan.photons }
   claim are_flashes(result.0, slice * plan.across, detector, plan, grid, readout.wiring)
-  claim counts_once(result.1, readout.wiring, result.0)
+  claim result.1.size == plan.across
+  claim every step, ends in result.1 { counts_once(ends, readout.wiring, result.0[step]) }
+  claim every ends in result.1 { go_by_signal(ends, plan.photons, target, readout) }
 
-  wiring = some(readout.wiring)
-  samples = parallel.filled_by(plan.across, step => {
-    flash(detector, plan, grid, slice * plan.across + step, wiring)
+  positions = parallel.filled_by(plan.across, step => {
+    sample = flash(detector, plan, grid, slice * plan.across + step, readout.wiring)
+    (sample.tally, sample.firings(target, readout))
   })
 
-  tallies = samples.map(sample => sample.tally)
-  (tallies, pooled(samples, detector, wiring).firings(target, readout))
+  (positions.map(position => position.0), positions.map(position => position.1))
 }
 
 // These are the tallies of the flashes at cell `first` and those after it.
@@ -130,14 +133,12 @@ spec fn are_flashes(
   }
 }
 
-// Each end goes by as many photons as its own sensors detected in the slice, and so together they
-// go by no more than were detected there.
-spec fn counts_once(ends: [Firing], wiring: Wiring, slice: [Tally]) -> Bool {
+// Each end goes by as many photons as its own sensors detected from the position, and so together
+// they go by no more than were detected from there.
+pub spec fn counts_once(ends: [Firing], wiring: Wiring, cell: Tally) -> Bool {
   ends.size == wiring.end_count
-    and (every end, firing in ends {
-      firing.sample == slice.sum(cell => detected_at(end, wiring, cell))
-    })
-    and ends.sum(firing => firing.sample) <= slice.sum(cell => detections(cell))
+    and (every end, firing in ends { firing.sample == detected_at(end, wiring, cell) })
+    and ends.sum(firing => firing.sample) <= detections(cell)
 }
 
 // This mustn't depend on the number of cores, or sums of floats would differ between machines.

@@ -86,7 +86,7 @@ test "timing changes no position's tally" (photons: Dozens, along: Few, across: 
   expect Survey { ..timed, firings: [] } == run(two_ended(), plan)
 }
 
-test "an end fires by its own sensors' photons in the slice, each taken once" (
+test "an end fires by its own sensors' photons from the position, each taken once" (
   photons: Dozens,
   along: Few,
   across: Few,
@@ -95,10 +95,10 @@ test "an end fires by its own sensors' photons in the slice, each taken once" (
   ends = any_ends()
   survey = run_timed(two_ended(), Plan { photons, along, across, seed }, target, readout(ends))
   tracer = Tracer(two_ended())
-  expected = List.filled_by(along, slice => {
-    fates = List.filled_by(across * photons, number => {
-      (x, y) = ((120 * slice + 60) / along, (60 * (number / photons) + 30) / across)
-      var rng = random.stream(seed, slice * across * photons + number)
+  expected = List.filled_by(along * across, cell => {
+    (x, y) = ((120 * (cell / across) + 60) / along, (60 * (cell % across) + 30) / across)
+    fates = List.filled_by(photons, number => {
+      var rng = random.stream(seed, cell * photons + number)
       tracer.trace(F64(x), F64(y), 10_000, edit rng)
     })
 

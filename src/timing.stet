@@ -5,43 +5,88 @@ import ./firing { Firing }
 import ./readout { Jitter, Resolution }
 import ./survey { Ruler }
 
-// A figure is none if it lacks something that it needs.
-pub data SliceTiming {
-  percent_timed: F64,
-  time_ns: F64? = none,
-  resolution_ns: F64? = none,
-  difference_ns: F64? = none,
-}
+// A figure's mean and standard deviation, among the events that are timed.
+pub data Scatter { mean_ns: F64, deviation_ns: F64 }
 
-pub fn SliceTiming.new(ends: [Firing], jitter_ns: Jitter) -> SliceTiming {
+// How well the events at a position, or in a slice, are timed. A figure is none if it lacks
+// something that it needs.
+pub data EventTiming { percent_timed: F64, time: Scatter? = none, difference: Scatter? = none }
+
+pub fn EventTiming.of_position(ends: [Firing], jitter_ns: Jitter) -> EventTiming {
+  claim identical(result.percent_timed, percent_all_fire(ends))
+
   var percent_timed = 100.0
-  for end in ends { percent_timed *= end.chance }
+  for done, end in ends {
+    invariant identical(percent_timed, percent_all_fire(ends[..done]))
+
+    percent_timed *= end.chance
+  }
 
   times = ends.filter_map(end => end.time)
-  if times.size < ends.size { return SliceTiming { percent_timed } }
+  if times.size < ends.size { return EventTiming { percent_timed } }
 
   count = F64(times.size)
-  SliceTiming {
-    percent_timed,
-    time_ns: math.sum_of(times, time => time.mean) / count,
-    resolution_ns: math.sum_of(times, time => time.variance + F64(jitter_ns).powi(2)).sqrt()
-      / count,
-    difference_ns: if times is [first, second] { first.mean - second.mean } else { none },
+  deviation_ns = math.sum_of(times, time => time.variance + F64(jitter_ns).powi(2)).sqrt()
+  time = Scatter {
+    mean_ns: math.sum_of(times, end => end.mean) / count,
+    deviation_ns: deviation_ns / count,
+  }
+
+  [first, second] = times else return EventTiming { percent_timed, time }
+  difference = Scatter { mean_ns: first.mean - second.mean, deviation_ns }
+  EventTiming { percent_timed, time, difference }
+}
+
+pub spec fn percent_all_fire(ends: [Firing]) -> F64 {
+  last = ends.last() else return 100.0
+  percent_all_fire(ends[..ends.size - 1]) * last.chance
+}
+
+// `events` is the number of events whose photons each position launched.
+pub fn EventTiming.of_slice(positions: [EventTiming], events: F64) -> EventTiming {
+  claim every percent: Percent {
+    (result.percent_timed >= percent)
+      == every position in positions { position.percent_timed >= percent }
+  }
+
+  EventTiming {
+    percent_timed: positions.map(position => position.percent_timed).min()
+      else panic("a slice has a position"),
+    time: combined(positions.map(position => position.time), events),
+    difference: combined(positions.map(position => position.difference), events),
   }
 }
 
-pub fn SliceTiming.meets(self, resolution_ns: Resolution, percent: Percent) -> Bool {
-  @resolution_ns is some(reached) and reached <= F64(resolution_ns) and @percent_timed >= percent
+fn combined(positions: [Scatter?], events: F64) -> Scatter? {
+  known = positions.filter_map(position => position)
+  if known.size < positions.size { return none }
+
+  mean_ns = mean(known.map(position => position.mean_ns))
+  within = mean(known.map(position => position.deviation_ns.powi(2)))
+  between = mean(known.map(position => (position.mean_ns - mean_ns).powi(2)))
+
+  // Luck alone sets the positions' means apart, and would otherwise fail narrow bars.
+  luck = 2.0 * within / events
+  Scatter { mean_ns, deviation_ns: (within + max(0.0, between - luck)).sqrt() }
+}
+
+// This goes by the offsets from the first, so that equal figures have exactly that mean.
+fn mean(figures: [F64]) -> F64 {
+  figures[0] + math.sum_of(figures, figure => figure - figures[0]) / F64(figures.size)
+}
+
+pub fn EventTiming.resolution_ns(self) -> F64? { @time?.deviation_ns }
+
+pub fn EventTiming.meets(self, resolution_ns: Resolution, percent: Percent) -> Bool {
+  @resolution_ns() is some(reached) and reached <= F64(resolution_ns) and @percent_timed >= percent
 }
 
 // How well each slice's difference locates a particle, in millimeters.
-pub fn position_errors(slices: [SliceTiming], along: Ruler) -> List<F64?> {
+pub fn position_errors(slices: [EventTiming], along: Ruler) -> List<F64?> {
   slope = ns_per_mm(slices, along)
   slices.map(slice => {
     if slope == 0.0 { return none }
-
-    // The difference of two times varies twice as much as their mean.
-    2.0 * (try slice.resolution_ns) / (try slope).abs()
+    (try slice.difference).deviation_ns / (try slope).abs()
   })
 }
 
@@ -49,10 +94,10 @@ pub fn position_errors(slices: [SliceTiming], along: Ruler) -> List<F64?> {
 //
 // Slices are evenly spaced, so their offsets from the middle are whole numbers once they're
 // multiplied by the count. With exact sums, rounding can't then give a level line a slope.
-fn ns_per_mm(slices: [SliceTiming], along: Ruler) -> F64? {
+fn ns_per_mm(slices: [EventTiming], along: Ruler) -> F64? {
   var places = List<Int>(), differences = List<F64>()
   for place, slice in slices {
-    differences.push(slice.difference_ns else continue)
+    differences.push(slice.difference?.mean_ns else continue)
     places.push(place)
   }
 

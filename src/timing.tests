@@ -4,32 +4,60 @@ fn end(chance: F64, mean: F64, variance: F64) -> Firing {
   Firing { sample: 100, chance, time: FiringTime { mean, variance } }
 }
 
+fn scatter(mean_ns: F64, deviation_ns: F64) -> Scatter { Scatter { mean_ns, deviation_ns } }
+
 test "a lone end gives its own time and resolution, and no difference" {
-  expect SliceTiming([end(0.5, 7.0, 16.0)], 3)
-    == SliceTiming { percent_timed: 50.0, time_ns: 7.0, resolution_ns: 5.0 }
+  expect EventTiming.of_position([end(0.5, 7.0, 16.0)], 3)
+    == EventTiming { percent_timed: 50.0, time: scatter(7.0, 5.0) }
 }
 
 test "two ends both have to fire, and each has its own jitter" {
   // Their resolutions are 3 and 4.
-  expect SliceTiming([end(0.5, 2.0, 5.0), end(0.25, 7.0, 12.0)], 2)
-    == SliceTiming { percent_timed: 12.5, time_ns: 4.5, resolution_ns: 2.5, difference_ns: -5.0 }
+  expect EventTiming.of_position([end(0.5, 2.0, 5.0), end(0.25, 7.0, 12.0)], 2)
+    == EventTiming { percent_timed: 12.5, time: scatter(4.5, 2.5), difference: scatter(-5.0, 5.0) }
 }
 
-test "if any end has no time, the slice only has its share of events" {
+test "if any end has no time, the position only has its share of events" {
   (dark, lit) = (Firing { sample: 1, chance: 0.5, time: none }, end(1.0, 2.0, 1.0))
   for ends in [[dark, lit], [lit, dark]] {
-    expect SliceTiming(ends, 1) == SliceTiming { percent_timed: 50.0 }
+    expect EventTiming.of_position(ends, 1) == EventTiming { percent_timed: 50.0 }
   }
 
-  expect SliceTiming([dark], 1) == SliceTiming { percent_timed: 50.0 }
+  expect EventTiming.of_position([dark], 1) == EventTiming { percent_timed: 50.0 }
+}
+
+test "a slice's events spread by as much of the gap between its positions as luck can't explain" {
+  positions = [
+    EventTiming { percent_timed: 90.0, time: scatter(1.0, 1.0), difference: scatter(-3.0, 2.0) },
+    EventTiming { percent_timed: 80.0, time: scatter(9.0, 7.0), difference: scatter(5.0, 14.0) },
+  ]
+
+  // W is 25, and both the times and the differences have a variance of 16.
+  expect EventTiming.of_slice(positions, 10.0)
+    == EventTiming { percent_timed: 80.0, time: scatter(5.0, 6.0), difference: scatter(1.0, 10.0) }
+}
+
+test "a slice lacks a figure if any of its positions does" {
+  dark = EventTiming { percent_timed: 50.0 }
+  lit = EventTiming { percent_timed: 90.0, time: scatter(1.0, 1.0), difference: scatter(0.0, 2.0) }
+  expect EventTiming.of_slice(each([dark, lit], [lit, dark]), 10.0) == dark
+}
+
+test "rounding can't give a slice other figures than those that all of its positions have" {
+  alike = EventTiming {
+    percent_timed: 99.0,
+    time: scatter(0.1, 0.1),
+    difference: scatter(0.7, 0.2),
+  }
+
+  expect EventTiming.of_slice(List.filled(each(1..30), alike), 1.0) == alike
 }
 
 // The slices are 8 mm apart, and each difference varies by 1 ns.
 fn errors(differences: [F64?]) -> List<F64?> {
-  slices = differences.map(difference_ns => SliceTiming {
+  slices = differences.map(difference => EventTiming {
     percent_timed: 100.0,
-    resolution_ns: difference_ns.map(_ => 0.5),
-    difference_ns,
+    difference: difference.map(mean_ns => scatter(mean_ns, 1.0)),
   })
 
   position_errors(slices, Ruler { extent: 80, steps: 10 })

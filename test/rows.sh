@@ -10,7 +10,7 @@ design() {
   "plastic": {"absorption_length_mm": 2100},
   "finish": {"surface": "polished", "wrap": "foil"},
   "sensors": [${1%,}],
-  "target": {"photons_per_event": 1000, "threshold_photoelectrons": 20, "detected_percent": 99},
+  "target": {"photons_per_event": 1000, "threshold_photoelectrons": 20, "detected_percent": 90},
   "timing": {"ends": [[${2%,}], [${3%,}]], "trigger_photoelectrons": 2, "resolution_ns": 5}
 }
 END
@@ -36,12 +36,12 @@ done
 design "$rows" '"left"' '"right"' > rows.json
 design "$by_hand" "$(printf '"left.%s",' $(seq 100))" "$(printf '"right.%s",' $(seq 100))" \
   > by_hand.json
-options='--along 20 --across 100 --photons 100'
+options='--along 20 --across 100 --photons 1000'
 "$PROGRAM" report by_hand.json $options > expected
 "$PROGRAM" report rows.json $options > out
 cmp expected out
 test "$(grep -c '^Arrival times' out)" = 600
-grep -Eq '^  all photons +200000 ' out
+grep -Eq '^  all photons +2000000 ' out
 
 # README.md shows this example's first row.
 top=$(dirname "$0")/..

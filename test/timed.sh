@@ -22,8 +22,8 @@ code=0
 test "$code" = 1
 awk '$1 ~ /json$/ { print $1, $2, $6, $7, $10 }' ranking > figures
 diff - figures <<END
-polished.json PASS 100.00% 7.37 0.151
-ground.json FAIL 100.00% 5.95 0.954
+polished.json PASS 100.00% 7.37 0.168
+ground.json FAIL 100.00% 5.95 1.150
 END
 
 # A trigger that's right at a huge signal is the slowest to work out. It's reached half of the time.
@@ -44,5 +44,5 @@ cat > cube.json <<END
   }
 }
 END
-"$PROGRAM" report cube.json --along 1 --across 1000 --photons 10000 > out
+"$PROGRAM" report cube.json --along 1 --across 1 --photons 10000000 > out
 grep -A 2 '^Event timing' out | grep -Eq '^ +0.5 +50.00% '
