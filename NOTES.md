@@ -31,7 +31,7 @@ None.
 - A comparison holds each design to its own target. It lists those that pass first, and then goes by the signal at the dimmest position. Designs that tie stay in the order given. If any design is refused, none is run.
 - Each pair that's too close to rank gets one line, which names the higher design first. These lines follow all the other warnings, in the order of the ranking. A tie is always too close, even if nothing was detected.
 - Of equally dim positions, the one with the lowest x, and then the lowest y, is named.
-- The two warnings below go by light alone, as if the design had no `timing`, so in them a pass means that no position is dim. A ranking and its close pairs go by the whole verdict.
+- The grid's warning and the two below go by light alone, as if the design had no `timing`, so in them a pass means that no position is dim. A ranking and its close pairs go by the whole verdict.
 - The verdict goes by the estimate. A pass comes with a sampling warning if the dimmest position is within two standard errors of the target. Bad luck at any position can fail a design, so a failure is allowed more: the square root of 4 + 2 ln(positions), which is 3.5 on the default grid.
 - A failing verdict comes with a warning if detecting the photons at the bounce limit would have made it pass, or would have brought it within sampling error of the target. That goes by the position that would then be dimmest, which needn't be the one that's dimmest now.
 - So that counts can't overflow, the grid is at most 1,000 by 1,000, and photons, bounces, the threshold and the trigger are each at most a billion. A refractive index is from 1 to 10, and a roughness from 0 to 45 degrees.

@@ -19,6 +19,18 @@ Both take `--photons` (for each position), `--along` and `--across` (the grid of
 
 A pass covers only the tested positions. The corners beside a small sensor can be the dimmest part of a bar, and the default grid misses them: examples/foil.json fails in its first 5 mm with `--along 200`.
 
+## Warnings
+
+A design gets a warning when a longer run might give another answer. A warning never changes a verdict, a figure, the order or the exit code. In both commands, a design's warnings come in this order:
+
+1. **The light's sampling error,** when luck could have put the dimmest position on its side of the target.
+2. **The bounce limit,** when a position is dim, and the photons at the limit could make up the shortfall.
+3. **The grid,** when no position is dim, and two sensors on one face have middles whose x differ by more than 0 but less than two cells' length. Every tested position may then be beside a sensor. This ignores y, so it never comes for sensors that line up with `--across`.
+
+       The grid may miss dim spots between sensors. Raise --along to be sure.
+
+4. **Timing,** when its figures are rough, as "Timing whole events" explains.
+
 ## Designs that are too close to rank
 
 When luck could have decided the order of two neighbors in a ranking, a line after the other warnings says so, and names the higher one first:
@@ -172,4 +184,5 @@ Only tested:
 - That sampling error seldom gives an untimed design a wrong verdict with no warning: less than 1 time in 40, for a design that's right at its target, on 1, 60 or a million positions. With a low bounce limit too, it's at most 1 seed in 20 for a light guide.
 - That a comparison prints each design's own row and warnings, in order, and then the close pairs, for up to five designs. So a close pair changes no verdict, figure or order.
 - That two cubes that are truly equal are called too close on at least 95 seeds of 100, on 1, 8 or 60 positions.
+- Which designs get the grid's warning, for up to six sensors on any faces, and that both commands give a design the same warnings.
 - That a seed repeats its report, on one core or several.

@@ -41,6 +41,15 @@ fn Span.moved(self, distance: Extent) -> Span? {
 // A rectangle in the plane of a face.
 pub data Patch { face: Face, u: Span, v: Span }
 
+// Its least and greatest x, which are the same on an end of the bar.
+pub fn Patch.x_edges(self, bar: Bar) -> (Millimeters, Millimeters) {
+  match @face {
+    :left => (0, 0)
+    :right => (bar.length_mm, bar.length_mm)
+    :front | :back | :bottom | :top => (@u.from, @u.to)
+  }
+}
+
 // Moves up an axis that lies in the face. Returns none if an edge would be too large to hold.
 pub fn Patch.moved(self, axis: Axis, distance: Extent) -> Patch? {
   require axis != @face.axis

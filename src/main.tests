@@ -1081,6 +1081,7 @@ test "a row's sensors can go to different ends, and a row of one is still number
           The target is to detect 99% of events at a threshold of 20, which takes 31.8 photoelectrons on average.
           The dimmest position, x=200 y=30 mm, gives 148.7 and detects 100.00%.
           The timing target is 2 ns. Poorly timed slices: 0 of 3.
+          The grid may miss dim spots between sensors. Raise --along to be sure.
           The timing figures are rough. Raise --photons to be sure.
 
         """,

@@ -267,6 +267,7 @@ fn stretch(run: Run, ruler: Ruler) -> Text {
 table warning(doubt: Doubt) -> Str {
   :close_call   => "This is within sampling error of the target. Raise --photons to be sure."
   :bounce_limit => "The photons at the bounce limit could make up the shortfall. Raise --bounce-limit."
+  :coarse_grid  => "The grid may miss dim spots between sensors. Raise --along to be sure."
   :rough_timing => "The timing figures are rough. Raise --photons to be sure."
 }
 

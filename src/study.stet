@@ -197,13 +197,14 @@ pub fn Study.dim_regions(self) -> List<Region> {
 }
 
 // A reason that a longer run might reach the other verdict.
-pub type Doubt = close_call | bounce_limit | rough_timing
+pub type Doubt = close_call | bounce_limit | coarse_grid | rough_timing
 
 // The timing figures are rough unless a slice launches this many events' photons.
 const smooth_timing_events = 30
 
 pub fn Study.doubts(self) -> List<Doubt> {
   var doubts = @light_doubts()
+  if @verdict.has_enough_light() and @is_grid_coarse() { doubts.push(:coarse_grid) }
   wanted = smooth_timing_events * @design.target.photons_per_event
   if @design.timing is not none and @plan.photons * @plan.across < wanted {
     doubts.push(:rough_timing)
@@ -230,6 +231,30 @@ fn Study.light_doubts(self) -> List<Doubt> {
 
 fn Study.is_close_call(self, dimmest: Size) -> Bool {
   verdict.is_close_call(dimmest, @survey.cells.size, @plan.photons, @design.target)
+}
+
+// Whether two sensors on one face are apart along the bar, but by less than two cells. Then the
+// tested positions may all be beside sensors, and none between them.
+fn Study.is_grid_coarse(self) -> Bool {
+  layout = @design.detector.layout
+
+  // Twice a middle's x is exact, so rounding can't decide a gap of just two cells.
+  middles = layout.sensors
+    .map(sensor => {
+      (from, to) = sensor.patch.x_edges(layout.bar)
+      (Int(sensor.patch.face), i128(from.units) + to.units)
+    })
+    .sorted()
+
+  for at in 1..middles.size {
+    ((face, middle), (next_face, next)) = (middles[at - 1], middles[at])
+    if face == next_face
+        and 0 < (next - middle) * @plan.along < 4 * i128(layout.bar.length_mm.units) {
+      return true
+    }
+  }
+
+  false
 }
 
 // Whether luck could have decided which of two designs that had the same plan ranks higher.
