@@ -43,3 +43,22 @@ Designs tested at 20 x 3 positions with 5,000 photons each (seed 1)
   under.json and exactly.json are too close to rank. Raise --photons to be sure.
   exactly.json and in-step.json are too close to rank. Raise --photons to be sure.
 END
+
+# This bar's worst resolution is 0.341 ns, which is within sampling error of 0.289 to 0.416 ns.
+for target in 288 289 416 417; do
+  sed "s/20000/4000/; s/: 40,/: 10,/; s/: 5,/: 2,/; s/: 0.2,/: 0.$target,/" \
+    "$top/examples/timed.json" > ${target}ps.json
+done
+
+expect 1 compare 288ps.json 289ps.json 416ps.json 417ps.json --along 2 --photons 40000 <<END
+Designs tested at 2 x 3 positions with 40,000 photons each (seed 1)
+  design      verdict  collected  mean p.e.  dimmest p.e.  events detected  spread ns  at bounce limit  events timed  resolution ns
+  416ps.json  PASS         3.19%       50.4          47.4          100.00%       7.53                0       100.00%          0.341
+  417ps.json  PASS         3.19%       50.4          47.4          100.00%       7.53                0       100.00%          0.341
+  288ps.json  FAIL         3.19%       50.4          47.4          100.00%       7.53                0       100.00%          0.341
+  289ps.json  FAIL         3.19%       50.4          47.4          100.00%       7.53                0       100.00%          0.341
+  416ps.json: The resolution is within sampling error of its target. Raise --photons to be sure.
+  289ps.json: The resolution is within sampling error of its target. Raise --photons to be sure.
+  416ps.json and 417ps.json are too close to rank. Raise --photons to be sure.
+  288ps.json and 289ps.json are too close to rank. Raise --photons to be sure.
+END
