@@ -1,6 +1,8 @@
 // These designs are simple enough that their true verdicts are known.
 import ./design
+import ./detector { Nanoseconds }
 import ./geometry { Face }
+import ./readout { Resolution, Wiring }
 
 // A clear, smooth, bare bar with a sensor all over each of `faces`. `share` is the true chance that
 // a photon from its dimmest position is detected.
@@ -59,6 +61,35 @@ test "at any bounce limit, at most 1 seed in 20 gives the wrong verdict with no 
   }
 
   expect rod.misleading_seeds(each(true, false), plan) <= 5
+}
+
+// A cube whose one end detects every photon, at the time of the plastic's decay.
+fn timed_cube(trigger_photoelectrons: Int, resolution_ns: Resolution) -> Design {
+  cube = KnownBar { length_mm: 10, faces: Face.all, efficiency: 1.0, share: 0.1 }.borderline(true)
+  wiring = Wiring(cube.detector.layout.sensors, [Face.all.map(face => "{face.name}")])
+  Design { ..cube, timing: Readout { wiring, trigger_photoelectrons, resolution_ns, jitter_ns: 0 } }
+}
+
+// How many seeds of 100 give the wrong verdict with no warning, if the target is 2% from the truth.
+fn mistimed_seeds(trigger: Int, should_pass: Bool, plan: Plan) -> Int {
+  long_run = Study.run(timed_cube(trigger, 1), Plan { photons: 200_000, along: 1, across: 1 })
+  truth = long_run.timings[0].resolution_ns() else panic("the cube has a resolution")
+  target = Nanoseconds.from_float(truth * if should_pass { 1.02 } else { 0.98 }, :half_even)
+    else panic("a resolution is small")
+
+  var misleading = 0
+  for seed in 0..100 {
+    study = Study.run(timed_cube(trigger, target), Plan { ..plan, seed })
+    misleading += Int(study.verdict.passes != should_pass and study.doubts().is_empty())
+  }
+
+  misleading
+}
+
+test "on a few slices, at most 1 seed in 20 gives the wrong verdict on timing with no warning" {
+  // These launch just enough photons for the figures not to be rough.
+  (along, across, photons) = each((1, 1, 600), (1, 3, 200), (4, 3, 200))
+  expect mistimed_seeds(each(1, 5), each(true, false), Plan { photons, along, across }) <= 5
 }
 
 // A cube that truly gives 10 photoelectrons everywhere, which is far more than its target needs.

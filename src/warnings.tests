@@ -1,5 +1,5 @@
 // These tests draw designs and runs, and check which warnings both commands print for them.
-import ./design
+import ./design { Design }
 import ./geometry { Face }
 import ./printed
 import ./report { Candidate }
@@ -74,4 +74,55 @@ test "a bar with no dim position is warned of any two sensors that the grid can'
 
   is_lit = study.survey.cells.all(cell => cell.detected() > 0)
   expect warnings(study).has(grid_warning) == (is_lit and is_crowded)
+}
+
+// A short guide with a sensor all over each end. A high trigger leaves slices with no resolution.
+fn timed_guide(trigger: Int, resolution_ns: F64) -> Design {
+  template = `
+    {
+      "bar": {"length_mm": 120, "width_mm": 20, "thickness_mm": 10},
+      "plastic": {"absorption_length_mm": 200},
+      "finish": {"surface": "polished", "wrap": "bare"},
+      "sensors": [
+        {"name": "near", "face": "left", "efficiency": 1},
+        {"name": "far", "face": "right", "efficiency": 1}
+      ],
+      "target": {"photons_per_event": 7, "threshold_photoelectrons": 1, "detected_percent": 5},
+      "timing": {"ends": [["near"], ["far"]], "trigger_photoelectrons": TRIGGER, "resolution_ns": GOAL}
+    }
+    `
+  design.read(template.replace("TRIGGER", "{trigger}").replace("GOAL", resolution_ns.to_fixed(3)))
+}
+
+const rough_warning = "The timing figures are rough. Raise --photons to be sure."
+
+const timing_warning =
+  "The resolution is within sampling error of its target. Raise --photons to be sure."
+
+test "timing is called rough, or else close if the worst resolution is near its target" (
+  trigger: Few,
+  along: Few,
+  across: Few,
+  dozens: Dozens,
+  seed: Int,
+) {
+  plan = Plan { photons: 12 * dozens, along, across, seed }
+  reached = Study.run(timed_guide(trigger, 1.0), plan).timings.map(slice => slice.resolution_ns())
+  worst = reached.filter_map(figure => figure).max() else 1.0
+  error = 1.0 / (F64(plan.photons) / 7.0 * F64(across)).sqrt()
+
+  // The targets are at the figure, and just within and beyond the margin on each side of it.
+  for errors in [-1.05, -0.95, 0.0, 0.95, 1.05] {
+    target = max((worst / (1.0 + errors * error)).round_to(3), 0.001)
+    expected: List<Text> = if plan.photons * across < 30 * 7 {
+      [rough_warning]
+    } else if not reached.has(none) and (worst - target).abs() < target * error {
+      [timing_warning]
+    } else {
+      []
+    }
+
+    given = warnings(Study.run(timed_guide(trigger, target), plan))
+    expect given.filter(line => line == rough_warning or line == timing_warning) == expected
+  }
 }
