@@ -29,7 +29,9 @@ A design gets a warning when a longer run might give another answer. A warning n
 
        The grid may miss dim spots between sensors. Raise --along to be sure.
 
-4. **Timing,** when its figures are rough, as "Timing whole events" explains.
+4. **Timing,** when its figures are rough, as "Timing whole events" explains. Otherwise, pass or fail, when every slice has a resolution, and the worst, unrounded, differs from `resolution_ns` by less than `resolution_ns` / sqrt(k * `--across`). Here k is `--photons` over `photons_per_event`. This ignores `events timed`, so luck can still decide that with no warning.
+
+       The resolution is within sampling error of its target. Raise --photons to be sure.
 
 ## Designs that are too close to rank
 
@@ -132,8 +134,8 @@ A slice is poorly timed if it has no resolution, or one above `resolution_ns`, o
 
 The figures have limits:
 - **They're only as good as the sample,** since the trigger goes by its earliest few photons. The design is refused if `--photons` is under `photons_per_event`, and its figures are called rough if `--photons` times `--across` is under 30 times as many.
-- **Luck tends to make the worst slice look worse.** Over ten seeds, the example's worst resolution is 0.154 to 0.190 ns at the default options, which are rough, and 0.132 to 0.144 ns with `--photons 200000`. So try other seeds when a figure is near its target.
-- **No warning says that timing is a close call,** or that the bounce limit affected it. Those two warnings and the dim regions go by light alone.
+- **Luck tends to make the worst slice look worse.** Over ten seeds, the example's worst resolution is 0.154 to 0.190 ns at the default options, which are rough, and 0.132 to 0.144 ns with `--photons 200000`. The warning's margin doesn't grow with the number of slices, so try other seeds when a design only just fails. The same goes for `events timed`, which is that of the unluckiest position.
+- **No warning says that the bounce limit affected timing.** That warning and the dim regions go by light alone.
 - **A ranking doesn't favor the better resolution.** It goes by the verdict, and then by the dimmest signal.
 - A resolution is a standard deviation at one x. It leaves out how `time ns` changes along the bar, which is large for a lone end. It only sees the bar's width at the tested positions, so `--across 1` hides how events differ across it.
 - `position mm` uses one slope for the whole bar, so it misleads where the difference isn't a straight line.
@@ -182,6 +184,7 @@ Only tested:
 - An end's firing time, against events that are drawn one by one, and against the gamma distribution at triggers up to 5,000.
 - The timing table, its marks and a comparison's two columns, against a plain list of every photon's fate, and that the rest of the report is the untimed design's, apart from the verdict.
 - That sampling error seldom gives an untimed design a wrong verdict with no warning: less than 1 time in 40, for a design that's right at its target, on 1, 60 or a million positions. With a low bounce limit too, it's at most 1 seed in 20 for a light guide.
+- Which designs get a timing warning, and that luck gives a cube the wrong verdict on its resolution with no warning on at most 1 seed in 20, on up to four slices.
 - That a comparison prints each design's own row and warnings, in order, and then the close pairs, for up to five designs. So a close pair changes no verdict, figure or order.
 - That two cubes that are truly equal are called too close on at least 95 seeds of 100, on 1, 8 or 60 positions.
 - Which designs get the grid's warning, for up to six sensors on any faces, and that both commands give a design the same warnings.

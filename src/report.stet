@@ -120,9 +120,10 @@ fn Candidate.row(self) -> List<Text> {
 fn worst_timing(study: Study) -> List<Text> {
   readout = study.design.timing else return ["-", "-"]
   lowest = study.timings.map(slice => slice.percent_timed).min() else panic("a grid has a slice")
-  resolutions = study.timings.filter_map(slice => slice.resolution_ns())
-  worst = if resolutions.size == study.timings.size { resolutions.max() } else { none }
-  [percent_beside(lowest, study.design.target.detected_percent), resolution(worst, readout)]
+  [
+    percent_beside(lowest, study.design.target.detected_percent),
+    resolution(study.worst_resolution(), readout),
+  ]
 }
 
 fn heading(study: Study) -> Text {
@@ -265,10 +266,11 @@ fn stretch(run: Run, ruler: Ruler) -> Text {
 }
 
 table warning(doubt: Doubt) -> Str {
-  :close_call   => "This is within sampling error of the target. Raise --photons to be sure."
-  :bounce_limit => "The photons at the bounce limit could make up the shortfall. Raise --bounce-limit."
-  :coarse_grid  => "The grid may miss dim spots between sensors. Raise --along to be sure."
-  :rough_timing => "The timing figures are rough. Raise --photons to be sure."
+  :close_call       => "This is within sampling error of the target. Raise --photons to be sure."
+  :bounce_limit     => "The photons at the bounce limit could make up the shortfall. Raise --bounce-limit."
+  :coarse_grid      => "The grid may miss dim spots between sensors. Raise --along to be sure."
+  :rough_timing     => "The timing figures are rough. Raise --photons to be sure."
+  :close_resolution => "The resolution is within sampling error of its target. Raise --photons to be sure."
 }
 
 fn conclusion(study: Study) -> Text {

@@ -176,6 +176,12 @@ pub fn Study.dimmest(self) -> read Tally {
   @survey.cells[@verdict.dimmest]
 }
 
+// Returns none if any slice has no resolution, or the design isn't timed.
+pub fn Study.worst_resolution(self) -> F64? {
+  resolutions = @timings.filter_map(slice => slice.resolution_ns())
+  if resolutions.size == @timings.size { resolutions.max() } else { none }
+}
+
 pub fn Study.dim_regions(self) -> List<Region> {
   claim every region in result {
     region.along.fits(@plan.along) and region.across.fits(@plan.across)
@@ -197,7 +203,7 @@ pub fn Study.dim_regions(self) -> List<Region> {
 }
 
 // A reason that a longer run might reach the other verdict.
-pub type Doubt = close_call | bounce_limit | coarse_grid | rough_timing
+pub type Doubt = close_call | bounce_limit | coarse_grid | rough_timing | close_resolution
 
 // The timing figures are rough unless a slice launches this many events' photons.
 const smooth_timing_events = 30
@@ -205,11 +211,7 @@ const smooth_timing_events = 30
 pub fn Study.doubts(self) -> List<Doubt> {
   var doubts = @light_doubts()
   if @verdict.has_enough_light() and @is_grid_coarse() { doubts.push(:coarse_grid) }
-  wanted = smooth_timing_events * @design.target.photons_per_event
-  if @design.timing is not none and @plan.photons * @plan.across < wanted {
-    doubts.push(:rough_timing)
-  }
-
+  if @timing_doubt() is some(doubt) { doubts.push(doubt) }
   doubts
 }
 
@@ -255,6 +257,17 @@ fn Study.is_grid_coarse(self) -> Bool {
   }
 
   false
+}
+
+fn Study.timing_doubt(self) -> Doubt? {
+  readout = try @design.timing
+  if @plan.photons * @plan.across < smooth_timing_events * @design.target.photons_per_event {
+    return :rough_timing
+  }
+
+  wanted = F64(readout.resolution_ns)
+  error = wanted / (@plan.events(@design.target) * F64(@plan.across)).sqrt()
+  if ((try @worst_resolution()) - wanted).abs() < error { :close_resolution } else { none }
 }
 
 // Whether luck could have decided which of two designs that had the same plan ranks higher.
