@@ -62,3 +62,28 @@ Designs tested at 2 x 3 positions with 40,000 photons each (seed 1)
   416ps.json and 417ps.json are too close to rank. Raise --photons to be sure.
   288ps.json and 289ps.json are too close to rank. Raise --photons to be sure.
 END
+
+# The film is truly the brighter, but more of its photons reach this limit.
+sed 's/0.4}/0.5}/' "$top/examples/foil.json" > foil.json
+sed '/"faces"/d; s/polished/cast/; s/"foil"/"mirror_film"/' "$top/examples/foil.json" > film.json
+expect 0 compare film.json foil.json --along 2 --across 1 --photons 200000 --bounce-limit 100 <<END
+Designs tested at 2 x 1 positions with 200,000 photons each (seed 1)
+  design     verdict  collected  mean p.e.  dimmest p.e.  events detected  spread ns  at bounce limit
+  foil.json  PASS         1.38%      138.9         118.4          100.00%       4.96            48151
+  film.json  PASS         1.63%      133.7         112.6          100.00%       5.53           124730
+  foil.json: The bounce limit may have changed these figures. Raise --bounce-limit.
+  film.json: The bounce limit may have changed these figures. Raise --bounce-limit.
+  foil.json and film.json are too close to rank. Raise --photons to be sure.
+END
+
+# A few photons at the limit can be over 1% of a position's signal. No design gets both warnings.
+cp "$top/examples/foil.json" "$top/examples/ground.json" "$top/examples/two-ended.json" .
+expect 1 compare foil.json ground.json two-ended.json --along 2 --across 1 --photons 50000 --bounce-limit 600 <<END
+Designs tested at 2 x 1 positions with 50,000 photons each (seed 1)
+  design          verdict  collected  mean p.e.  dimmest p.e.  events detected  spread ns  at bounce limit
+  two-ended.json  PASS         3.10%      250.6         243.2          100.00%       7.17                1
+  foil.json       PASS         1.73%      138.8         123.2          100.00%       7.59                5
+  ground.json     FAIL         1.18%       91.4          24.0            0.17%       5.56              121
+  foil.json: The bounce limit may have changed these figures. Raise --bounce-limit.
+  ground.json: The photons at the bounce limit could make up the shortfall. Raise --bounce-limit.
+END
