@@ -126,3 +126,68 @@ test "timing is called rough, or else close if the worst resolution is near its 
     expect given.filter(line => line == rough_warning or line == timing_warning) == expected
   }
 }
+
+// A run of a dotted bar that may stop many of its photons, a few or none.
+data HurriedRun {
+  placings: Placings,
+  is_timed: Bool,
+  along: Few,
+  across: Few,
+  dozens: Dozens,
+  bounces: Dozens,
+  seed: Int,
+}
+
+fn HurriedRun.study(self) -> Study {
+  Study.run(design.read(dotted_bar(@placings, @is_timed)), Plan {
+    photons: 12 * @dozens,
+    along: @along,
+    across: @across,
+    bounce_limit: @bounces * @bounces,
+    seed: @seed,
+  })
+}
+
+test "with no word of the bounce limit, lifting it adds at most 1% to any signal" (
+  run: HurriedRun,
+) {
+  hurried = run.study()
+  if warnings(hurried).any(line => line.ends_with("Raise --bounce-limit.")) { return }
+
+  patient = Study.run(hurried.design, Plan { ..hurried.plan, bounce_limit: 1_000_000_000 })
+  for at, cell in patient.survey.cells {
+    expect 100 * cell.detected() <= 101 * hurried.survey.cells[at].detected()
+  }
+}
+
+const luck_warning = "This is within sampling error of the target. Raise --photons to be sure."
+
+const shortfall_warning =
+  "The photons at the bounce limit could make up the shortfall. Raise --bounce-limit."
+
+const limit_warning = "The bounce limit may have changed these figures. Raise --bounce-limit."
+
+test "photons at the limit get one warning, if they're over 1% of any position's signal" (
+  run: HurriedRun,
+) {
+  study = run.study()
+  is_cut_short =
+    study.survey.cells.any(cell => F64(cell.at_bounce_limit) > F64(cell.detected()) / 100.0)
+  given = warnings(study)
+  expect given.has(limit_warning) == (is_cut_short and not given.has(shortfall_warning))
+}
+
+test "warnings come in the order of light, the bounce limit, the grid and timing" (
+  run: HurriedRun,
+) {
+  given = warnings(run.study())
+  order: List<Text> = [
+    luck_warning,
+    shortfall_warning,
+    limit_warning,
+    grid_warning,
+    rough_warning,
+    timing_warning,
+  ]
+  expect given == order.filter(line => given.has(line))
+}
