@@ -33,7 +33,7 @@
 - Of equally dim positions, the one with the lowest x, and then the lowest y, is named.
 - The grid's warning and the two below go by light alone, as if the design had no `timing`, so in them a pass means that no position is dim. A ranking and its close pairs go by the whole verdict.
 - The verdict goes by the estimate. A pass comes with a sampling warning if the dimmest position is within two standard errors of the target. Bad luck at any position can fail a design, so a failure is allowed more: the square root of 4 + 2 ln(positions), which is 3.5 on the default grid.
-- A failing verdict comes with a warning if detecting the photons at the bounce limit would have made it pass, or would have brought it within sampling error of the target. That goes by the position that would then be dimmest, which needn't be the one that's dimmest now.
+- A failing verdict comes with the shortfall warning if detecting the photons at the bounce limit would have made it pass, or would have brought it within sampling error of the target. That goes by the position that would then be dimmest, which needn't be the one that's dimmest now.
 - So that counts can't overflow, the grid is at most 1,000 by 1,000, and photons, bounces, the threshold and the trigger are each at most a billion. A refractive index is from 1 to 10, and a roughness from 0 to 45 degrees.
 - `"timing": null` is refused, and isn't taken to mean an untimed design.
 - A slice is poorly timed if it has no resolution, or one above `resolution_ns`, or times fewer than `detected_percent` of events. That goes by the figures before they're rounded.

@@ -24,7 +24,10 @@ A pass covers only the tested positions. The corners beside a small sensor can b
 A design gets a warning when a longer run might give another answer. A warning never changes a verdict, a figure, the order or the exit code. In both commands, a design's warnings come in this order:
 
 1. **The light's sampling error,** when luck could have put the dimmest position on its side of the target.
-2. **The bounce limit,** when a position is dim, and the photons at the limit could make up the shortfall.
+2. **The bounce limit,** when a position is dim, and the photons at the limit could make up the shortfall. Otherwise, pass or fail, when any position's photons at the limit are more than 1% of its detected ones:
+
+       The bounce limit may have changed these figures. Raise --bounce-limit.
+
 3. **The grid,** when no position is dim, and two sensors on one face have middles whose x differ by more than 0 but less than two cells' length. Every tested position may then be beside a sensor. This ignores y, so it never comes for sensors that line up with `--across`.
 
        The grid may miss dim spots between sensors. Raise --along to be sure.
@@ -135,7 +138,7 @@ A slice is poorly timed if it has no resolution, or one above `resolution_ns`, o
 The figures have limits:
 - **They're only as good as the sample,** since the trigger goes by its earliest few photons. The design is refused if `--photons` is under `photons_per_event`, and its figures are called rough if `--photons` times `--across` is under 30 times as many.
 - **Luck tends to make the worst slice look worse.** Over ten seeds, the example's worst resolution is 0.154 to 0.190 ns at the default options, which are rough, and 0.132 to 0.144 ns with `--photons 200000`. The warning's margin doesn't grow with the number of slices, so try other seeds when a design only just fails. The same goes for `events timed`, which is that of the unluckiest position.
-- **No warning says that the bounce limit affected timing.** That warning and the dim regions go by light alone.
+- **The dim regions and the bounce limit's warnings go by light alone,** and count every sensor's, whether or not it's in `ends`.
 - **A ranking doesn't favor the better resolution.** It goes by the verdict, and then by the dimmest signal.
 - A resolution is a standard deviation at one x. It leaves out how `time ns` changes along the bar, which is large for a lone end. It only sees the bar's width at the tested positions, so `--across 1` hides how events differ across it.
 - `position mm` uses one slope for the whole bar, so it misleads where the difference isn't a straight line.
@@ -184,6 +187,7 @@ Only tested:
 - An end's firing time, against events that are drawn one by one, and against the gamma distribution at triggers up to 5,000.
 - The timing table, its marks and a comparison's two columns, against a plain list of every photon's fate, and that the rest of the report is the untimed design's, apart from the verdict.
 - That sampling error seldom gives an untimed design a wrong verdict with no warning: less than 1 time in 40, for a design that's right at its target, on 1, 60 or a million positions. With a low bounce limit too, it's at most 1 seed in 20 for a light guide.
+- Which designs are warned that the bounce limit may have changed their figures, and the order of a design's warnings. With neither warning of the limit, lifting it adds at most 1% to any position's signal.
 - Which designs get a timing warning, and that luck gives a cube the wrong verdict on its resolution with no warning on at most 1 seed in 20, on up to four slices.
 - That a comparison prints each design's own row and warnings, in order, and then the close pairs, for up to five designs. So a close pair changes no verdict, figure or order.
 - That two cubes that are truly equal are called too close on at least 95 seeds of 100, on 1, 8 or 60 positions.

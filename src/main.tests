@@ -241,12 +241,14 @@ test "the bounce limit's warning goes by the position that would then be dimmest
 
     """
   warning = "The photons at the bounce limit could make up the shortfall. Raise --bounce-limit."
+  lesser_warning = "The bounce limit may have changed these figures. Raise --bounce-limit."
   with_tool(() => {
     write_file("guide.json", mirrored)
     expect run_command(command)
       == CommandResult { exit_code: 1, stdout: "{figures}  guide.json: {warning}\n" }
     write_file("guide.json", mirrored.replace("890", "950"))
-    expect run_command(command) == CommandResult { exit_code: 1, stdout: figures }
+    expect run_command(command)
+      == CommandResult { exit_code: 1, stdout: "{figures}  guide.json: {lesser_warning}\n" }
   })
 }
 
@@ -791,7 +793,7 @@ test "a comparison ranks by the verdict with timing, and shows each design's tim
   })
 }
 
-test "among timed designs, an untimed one has dashes, and the bounce limit only goes by light"
+test "among timed designs, an untimed one has dashes, and each design has its own warnings"
     with scenarios {
   with_tool(() => {
     mirrored = untimed_bar.replace("foil", "mirror_film")
@@ -809,7 +811,10 @@ test "among timed designs, an untimed one has dashes, and the bounce limit only 
             bar.json      PASS        35.73%       70.4          69.3          100.00%       2.38              329       100.00%          0.179
             untimed.json  PASS        33.12%       66.3          65.3          100.00%       2.37              118             -              -
             strict.json   FAIL        39.95%       78.7          75.3          100.00%       2.34             1781       100.00%          0.175
+            bar.json: The bounce limit may have changed these figures. Raise --bounce-limit.
             bar.json: The timing figures are rough. Raise --photons to be sure.
+            untimed.json: The bounce limit may have changed these figures. Raise --bounce-limit.
+            strict.json: The bounce limit may have changed these figures. Raise --bounce-limit.
             strict.json: The timing figures are rough. Raise --photons to be sure.
             bar.json and untimed.json are too close to rank. Raise --photons to be sure.
 

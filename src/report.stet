@@ -266,11 +266,12 @@ fn stretch(run: Run, ruler: Ruler) -> Text {
 }
 
 table warning(doubt: Doubt) -> Str {
-  :close_call       => "This is within sampling error of the target. Raise --photons to be sure."
-  :bounce_limit     => "The photons at the bounce limit could make up the shortfall. Raise --bounce-limit."
-  :coarse_grid      => "The grid may miss dim spots between sensors. Raise --along to be sure."
-  :rough_timing     => "The timing figures are rough. Raise --photons to be sure."
-  :close_resolution => "The resolution is within sampling error of its target. Raise --photons to be sure."
+  :close_call         => "This is within sampling error of the target. Raise --photons to be sure."
+  :shortfall_at_limit => "The photons at the bounce limit could make up the shortfall. Raise --bounce-limit."
+  :light_at_limit     => "The bounce limit may have changed these figures. Raise --bounce-limit."
+  :coarse_grid        => "The grid may miss dim spots between sensors. Raise --along to be sure."
+  :rough_timing       => "The timing figures are rough. Raise --photons to be sure."
+  :close_resolution   => "The resolution is within sampling error of its target. Raise --photons to be sure."
 }
 
 fn conclusion(study: Study) -> Text {

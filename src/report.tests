@@ -193,7 +193,7 @@ test "a warning comes just when a longer run could change the verdict" (run: Sma
 
   output = full(run.study())
   expect output.contains("Raise --photons") == is_close
-  expect output.contains("Raise --bounce-limit")
+  expect output.contains("could make up the shortfall. Raise --bounce-limit")
     == (worst < needed and at_best.all(count => count + luck >= needed))
 }
 

@@ -202,33 +202,42 @@ pub fn Study.dim_regions(self) -> List<Region> {
   regions.find(@verdict.is_dim, @plan.along, @plan.across)
 }
 
-// A reason that a longer run might reach the other verdict.
-pub type Doubt = close_call | bounce_limit | coarse_grid | rough_timing | close_resolution
+// A reason that a longer run might give another answer.
+pub type Doubt =
+  | close_call
+  | shortfall_at_limit
+  | light_at_limit
+  | coarse_grid
+  | rough_timing
+  | close_resolution
 
 // The timing figures are rough unless a slice launches this many events' photons.
 const smooth_timing_events = 30
 
+// In the order that they're printed.
 pub fn Study.doubts(self) -> List<Doubt> {
-  var doubts = @light_doubts()
+  var doubts = List<Doubt>()
+  if @is_close_call(@dimmest().detected()) { doubts.push(:close_call) }
+  if @bounce_limit_doubt() is some(doubt) { doubts.push(doubt) }
   if @verdict.has_enough_light() and @is_grid_coarse() { doubts.push(:coarse_grid) }
   if @timing_doubt() is some(doubt) { doubts.push(doubt) }
   doubts
 }
 
-fn Study.light_doubts(self) -> List<Doubt> {
-  var doubts = List<Doubt>()
-  is_close = @is_close_call(@dimmest().detected())
-  if is_close { doubts.push(:close_call) }
-  if @verdict.has_enough_light() { return doubts }
+fn Study.bounce_limit_doubt(self) -> Doubt? {
+  if @could_make_up_shortfall() { return :shortfall_at_limit }
+  is_over_one_percent = @survey.cells.any(cell => 100 * cell.at_bounce_limit > cell.detected())
+  if is_over_one_percent { :light_at_limit } else { none }
+}
 
-  // The photons at the bounce limit may make up the whole shortfall, or the part that luck can't.
+// The photons at the bounce limit may make up the whole shortfall, or the part that luck can't.
+fn Study.could_make_up_shortfall(self) -> Bool {
+  if @verdict.has_enough_light() { return false }
+
   counts = @survey.cells.map(cell => Size(cell.detected() + cell.at_bounce_limit))
   at_best = verdict.judge(counts, @plan.photons, @design.target)
-  if at_best.passes or (not is_close and @is_close_call(counts[at_best.dimmest])) {
-    doubts.push(:bounce_limit)
-  }
-
-  doubts
+  at_best.passes
+    or (not @is_close_call(@dimmest().detected()) and @is_close_call(counts[at_best.dimmest]))
 }
 
 fn Study.is_close_call(self, dimmest: Size) -> Bool {

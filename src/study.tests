@@ -32,13 +32,14 @@ fn KnownBar.borderline(self, should_pass: Bool) -> Design {
   )
 }
 
-// How many seeds of 100 give the wrong verdict with no warning.
+// How many seeds of 100 give the wrong verdict with no warning about that verdict.
 fn KnownBar.misleading_seeds(self, should_pass: Bool, plan: Plan) -> Int {
   borderline = @borderline(should_pass)
   var misleading = 0
   for seed in 0..100 {
     study = Study.run(borderline, Plan { ..plan, seed })
-    misleading += Int(study.verdict.passes != should_pass and study.doubts().is_empty())
+    is_warned = study.doubts().any(doubt => doubt is :close_call | :shortfall_at_limit)
+    misleading += Int(study.verdict.passes != should_pass and not is_warned)
   }
 
   misleading

@@ -177,6 +177,13 @@ test "photons at the limit get one warning, if they're over 1% of any position's
   expect given.has(limit_warning) == (is_cut_short and not given.has(shortfall_warning))
 }
 
+test "one photon at the limit is over 1% of 99 that are detected, but not of 100" {
+  (photons, detected) = each((332, 99), (333, 100))
+  study = Study.run(timed_guide(1, 1.0), Plan { photons, along: 1, across: 1, bounce_limit: 40 })
+  expect study.dimmest().detected() == detected and study.dimmest().at_bounce_limit == 1
+  expect warnings(study).has(limit_warning) == (detected == 99)
+}
+
 test "warnings come in the order of light, the bounce limit, the grid and timing" (
   run: HurriedRun,
 ) {
