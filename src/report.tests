@@ -452,7 +452,10 @@ test "timing only adds to a report, apart from the verdict" (timed: TimedRun) {
   before = full(Study.run(Design { ..study.design, timing: none }, study.plan))
   after = full(study)
   kept = after.split_text("\n\n").filter(part => not part.starts_with("Event timing")).join("\n\n")
-  expect kept.replace("PASS", "FAIL").lines().filter(line => not line.starts_with("  The timing "))
+  about_timing = ["  The timing ", "  The resolution is within "]
+  expect kept.replace("PASS", "FAIL")
+      .lines()
+      .filter(line => not about_timing.any(start => line.starts_with(start)))
     == before.replace("PASS", "FAIL").lines()
 }
 
