@@ -288,8 +288,25 @@ test "a comparison is each design's own row and warnings, and then the close pai
 
 type Ends = lid_alone | together | end_then_lid | lid_then_end
 
-// `lopsided` with timing.
-data TimedRun { run: SmallRun, ends: Ends, trigger: Few, resolution_ns: Few, percent: Dozens }
+// These are in steps of 5 mm, so that an edge is often right at a slice's middle.
+type Start = Int where 0 <= it <= 16
+type Length = Int where 1 <= it <= 8
+data Stretch { start: Start, length: Length }
+
+fn Stretch.edges(self) -> List<Int> { [5 * @start, 5 * (@start + @length)] }
+
+type Place = left | right | bottom(Stretch)
+
+// `lopsided` with timing, its two sensors moved, and a third all along it that's in no end.
+data TimedRun {
+  run: SmallRun,
+  end: Place,
+  lid: Stretch,
+  ends: Ends,
+  trigger: Few,
+  resolution_ns: Few,
+  percent: Dozens,
+}
 
 // The command refuses a run whose positions launch less than an event, which is 10 photons.
 fn TimedRun.plan(self) -> Plan { Plan { ..@run.plan(), photons: 5 + 5 * @run.photons } }
@@ -307,7 +324,19 @@ fn TimedRun.design(self) -> Design {
   names = @sensors().map(end => end.map(sensor => ["end", "lid"][sensor]))
   fields = "\"ends\": {json.encode(names)}, \"trigger_photoelectrons\": {@trigger},"
     + " \"resolution_ns\": {@resolution_ns}, \"jitter_ns\": 0.5"
-  design.read(lopsided.replace(`percent": 90`, "percent\": {@percent}}, \"timing\": \{{fields}"))
+  place = match @end {
+    :left => `"left"`
+    :right => `"right"`
+    :bottom(stretch) => "\"bottom\", \"x_mm\": {stretch.edges()}"
+  }
+
+  design.read(
+    lopsided
+      .replace("[90, 120]", "{@lid.edges()}")
+      .replace(`"left"`, place)
+      .replace("0.6}", `0.6}, {"name": "spare", "face": "back", "z_mm": [0, 1], "efficiency": 1}`)
+      .replace(`percent": 90`, "percent\": {@percent}}, \"timing\": \{{fields}")
+  )
 }
 
 fn TimedRun.study(self) -> Study { Study.run(@design(), @plan()) }
@@ -393,6 +422,17 @@ fn TimedRun.is_poor(self, slice: PlainSlice) -> Bool {
   (slice.resolution else return true) > F64(@resolution_ns) or slice.percent < F64(@percent)
 }
 
+// Only a design with two ends has a difference, and then both sensors are in `ends`.
+fn TimedRun.is_between_sensors(self, slice: PlainSlice) -> Bool {
+  edges: List<Int> = @lid.edges() + match @end {
+    :left => [0]
+    :right => [120]
+    :bottom(stretch) => stretch.edges()
+  }
+
+  not edges.all(x => slice.x < x) and not edges.all(x => slice.x > x)
+}
+
 fn fitted_slope(slices: [PlainSlice]) -> F64? {
   points = slices.filter_map(slice => slice.difference.map(y => (F64(slice.x), y)))
   if points.size < 2 { return none }
@@ -410,12 +450,17 @@ fn places(number: Str) -> Size { number.cut('.').1?.size else 0 }
 
 test "the timing table has each slice's own figures, and marks the poor ones" (timed: TimedRun) {
   slices = timed.slices()
-  slope = fitted_slope(slices)
+  slope = fitted_slope(slices.filter(slice => timed.is_between_sensors(slice)))
   rows = printed.section(full(timed.study()), "Event timing at a trigger of {timed.trigger} ")
   expect rows.size == slices.size + 1
   for at, slice in slices {
     words = rows[at + 1].words().list()
-    position = if slope is some(s) { slice.blur.map(blur => blur / s.abs()) } else { none }
+    position = if slope is some(s) and timed.is_between_sensors(slice) {
+      slice.blur.map(blur => blur / s.abs())
+    } else {
+      none
+    }
+
     figures: List<F64?> = [
       F64(slice.x),
       slice.percent,
@@ -461,7 +506,17 @@ test "timing only adds to a report, apart from the verdict" (timed: TimedRun) {
 
 test "the timing figures are rough until a slice launches 30 events' photons" {
   run = SmallRun { photons: 10, along: 2, across: 3, seed: 1 }
-  timed = TimedRun { run, ends: :together, trigger: 1, resolution_ns: 1, percent: 1 }.study().design
+  lid = Stretch { start: 16, length: 8 }
+  timed = TimedRun {
+    run,
+    end: :left,
+    lid,
+    ends: :together,
+    trigger: 1,
+    resolution_ns: 1,
+    percent: 1,
+  }.design()
+
   (photons, is_rough) = each((99, true), (100, false))
   expect full(Study.run(timed, Plan { ..run.plan(), photons }))
       .ends_with("  The timing figures are rough. Raise --photons to be sure.\n")
