@@ -131,7 +131,7 @@ An end's time is its mean firing time, among the events where it fires. Its reso
 
 W is the mean of the positions' squared resolutions, B is the variance of their times (dividing by their number), and k is `--photons` over `photons_per_event`. Taking off 2W/k keeps luck from failing narrow bars. A slice lacks a figure if any of its positions does.
 
-`position mm` is how well the difference locates the particle. It's that same root, with 4W for W and the differences' variance for B, over the size of the difference's least-squares slope against x. It needs two slices with a difference, and a slope that isn't 0.
+`position mm` is how well the difference locates the particle. It's that same root, with 4W for W and the differences' variance for B, over the size of the difference's least-squares slope against x. A slice whose middle is below the x of every patch in `ends`, or above them all, has no `position mm`, and is left out of the slope. One right at a patch's edge counts, and a patch on `left` or `right` lies at that face's x. The slope needs two of the other slices to have a difference, and can't be 0.
 
 A slice is poorly timed if it has no resolution, or one above `resolution_ns`, or times fewer than `detected_percent` of events. Any such slice fails the design. Those two figures show more places where rounding would put them on the wrong side of their target. If any design is timed, `compare` shows each one's lowest `events timed` and worst `resolution ns`, which is `-` if any slice has none. An untimed design has `-` for both.
 
@@ -141,7 +141,7 @@ The figures have limits:
 - **The dim regions and the bounce limit's warnings go by light alone,** and count every sensor's, whether or not it's in `ends`.
 - **A ranking doesn't favor the better resolution.** It goes by the verdict, and then by the dimmest signal.
 - A resolution is a standard deviation at one x. It leaves out how `time ns` changes along the bar, which is large for a lone end. It only sees the bar's width at the tested positions, so `--across 1` hides how events differ across it.
-- `position mm` uses one slope for the whole bar, so it misleads where the difference isn't a straight line.
+- `position mm` uses one slope for all the slices that have it, so it misleads where the difference isn't a straight line.
 - An end just counts photoelectrons. There's no pulse shape, dark count or coincidence window.
 - A timed run holds at most one slice's arrival times, at about 16 bytes for each photon that its ends detect. A hundred million take 1.5 GB.
 

@@ -1,7 +1,8 @@
 // How a timed design's sensors are wired and triggered, and the resolution that it has to reach.
 import ./detection { Count }
 import ./detector { Nanoseconds }
-import ./layout { Sensor }
+import ./geometry { Millimeters }
+import ./layout { Layout, Sensor }
 
 pub type Resolution = Nanoseconds where it > 0, "must be above 0"
 pub type Jitter = Nanoseconds where it >= 0, "can't be negative"
@@ -57,6 +58,19 @@ pub fn Wiring.new(sensors: [Sensor], ends: [List<Text>]) -> Wiring {
     end_count: ends.size,
     end_of: sensors.map(sensor => ends.find_where(end => lists(end, sensor))),
   }
+}
+
+// The least and greatest x of the patches that lead to an end.
+pub fn Wiring.x_edges(self, layout: Layout) -> (Millimeters, Millimeters) {
+  var edges = List<Millimeters>()
+  for at, sensor in layout.sensors {
+    if @end_of[at] is none { continue }
+    (from, to) = sensor.patch.x_edges(layout.bar)
+    edges += [from, to]
+  }
+
+  [least, .., greatest] = edges.sorted() else panic("an end has a sensor")
+  (least, greatest)
 }
 
 fn lists(names: [Text], sensor: Sensor) -> Bool {

@@ -186,7 +186,8 @@ fn arrival_times(study: Study, totals: [Tally], sensor: Size) -> Text {
 
 fn event_timing(study: Study, readout: Readout) -> Text {
   along = study.survey.grid.along
-  position_errors = timing.position_errors(study.timings, along)
+  sensors_x = readout.wiring.x_edges(study.design.detector.layout)
+  position_errors = timing.position_errors(study.timings, along, sensors_x)
   var rows: List<List<Text>> = [
     ["x mm", "events timed", "time ns", "resolution ns", "difference ns", "position mm"],
   ]

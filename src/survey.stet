@@ -7,7 +7,7 @@ import random
 import ./detection { Target }
 import ./detector { Detector }
 import ./firing { Firing }
-import ./geometry { Bar, Extent }
+import ./geometry { Bar, Extent, Millimeters }
 import ./photon { Loss, Tracer }
 import ./readout { Readout, Wiring }
 import ./sample { Sample, detected_at, go_by_signal }
@@ -37,6 +37,12 @@ pub data Ruler { extent: Extent, steps: Divisions }
 pub fn Ruler.edge(self, step: Int) -> F64 { F64(@extent) * F64(step) / F64(@steps) }
 
 pub fn Ruler.middle(self, step: Int) -> F64 { (@edge(step) + @edge(step + 1)) / 2.0 }
+
+// Includes both edges. This is exact, so that rounding can't move a middle that's right at one.
+pub fn Ruler.is_middle_within(self, step: Int, from: Millimeters, to: Millimeters) -> Bool {
+  halves = i128(2 * @steps)
+  halves * from.units <= i128(2 * step + 1) * @extent.units <= halves * to.units
+}
 
 // The bar is cut into slices along its length, and each slice into cells across its width. A cell
 // is tested at its middle. Cells are numbered slice by slice.

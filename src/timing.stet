@@ -2,6 +2,7 @@
 import math
 import ./detection { Percent }
 import ./firing { Firing }
+import ./geometry { Millimeters }
 import ./readout { Jitter, Resolution }
 import ./survey { Ruler }
 
@@ -81,12 +82,21 @@ pub fn EventTiming.meets(self, resolution_ns: Resolution, percent: Percent) -> B
   @resolution_ns() is some(reached) and reached <= F64(resolution_ns) and @percent_timed >= percent
 }
 
-// How well each slice's difference locates a particle, in millimeters.
-pub fn position_errors(slices: [EventTiming], along: Ruler) -> List<F64?> {
-  slope = ns_per_mm(slices, along)
-  slices.map(slice => {
+// How well each slice's difference locates a particle, in millimeters. It only can within the x of
+// the ends' sensors, since beyond them both ends' times grow alike.
+pub fn position_errors(
+  slices: [EventTiming],
+  along: Ruler,
+  sensors_x: (Millimeters, Millimeters),
+) -> List<F64?> {
+  differences = List.filled_by(slices.size, at => {
+    if along.is_middle_within(at, sensors_x.0, sensors_x.1) { slices[at].difference } else { none }
+  })
+
+  slope = ns_per_mm(differences, along)
+  differences.map(difference => {
     if slope == 0.0 { return none }
-    (try slice.difference).deviation_ns / (try slope).abs()
+    (try difference).deviation_ns / (try slope).abs()
   })
 }
 
@@ -94,10 +104,10 @@ pub fn position_errors(slices: [EventTiming], along: Ruler) -> List<F64?> {
 //
 // Slices are evenly spaced, so their offsets from the middle are whole numbers once they're
 // multiplied by the count. With exact sums, rounding can't then give a level line a slope.
-fn ns_per_mm(slices: [EventTiming], along: Ruler) -> F64? {
+fn ns_per_mm(by_slice: [Scatter?], along: Ruler) -> F64? {
   var places = List<Int>(), differences = List<F64>()
-  for place, slice in slices {
-    differences.push(slice.difference?.mean_ns else continue)
+  for place, difference in by_slice {
+    differences.push(difference?.mean_ns else continue)
     places.push(place)
   }
 

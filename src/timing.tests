@@ -54,13 +54,13 @@ test "rounding can't give a slice other figures than those that all of its posit
 }
 
 // The slices are 8 mm apart, and each difference varies by 1 ns.
-fn errors(differences: [F64?]) -> List<F64?> {
+fn errors(differences: [F64?], sensors_x: (Millimeters, Millimeters) = (0, 80)) -> List<F64?> {
   slices = differences.map(difference => EventTiming {
     percent_timed: 100.0,
     difference: difference.map(mean_ns => scatter(mean_ns, 1.0)),
   })
 
-  position_errors(slices, Ruler { extent: 80, steps: 10 })
+  position_errors(slices, Ruler { extent: 80, steps: 10 }, sensors_x)
 }
 
 test "the slope is fitted to the slices that have a difference, at their own places" {
@@ -75,4 +75,12 @@ test "a position needs two differences, and a slope" {
   expect errors([]) == [] and errors([1.0]) == [none] and errors([none, 1.0]) == [none, none]
   expect errors([0.1, 0.7, 0.1]) == [none, none, none]
   expect errors([0.1, 0.1, none, 0.1, none, none, 0.1, 0.1]).all(error => error is none)
+}
+
+test "a slice right at the sensors' edge counts, and one a micrometer beyond is left out" {
+  differences: List<F64?> = [9.0, 0.0, 1.0, 2.0, -9.0]
+  expect errors(differences, (12, 28)) == [none, 8.0, 8.0, 8.0, none]
+  expect errors(differences, (12.001, 28)) == [none, none, 8.0, 8.0, none]
+  expect errors(differences, (12, 27.999)) == [none, 8.0, 8.0, none, none]
+  expect errors(differences, (12.001, 27.999)).all(error => error is none)
 }
