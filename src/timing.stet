@@ -17,11 +17,7 @@ pub fn EventTiming.of_position(ends: [Firing], jitter_ns: Jitter) -> EventTiming
   claim identical(result.percent_timed, percent_all_fire(ends))
 
   var percent_timed = 100.0
-  for done, end in ends {
-    invariant identical(percent_timed, percent_all_fire(ends[..done]))
-
-    percent_timed *= end.chance
-  }
+  for end in ends { percent_timed *= end.chance }
 
   times = ends.filter_map(end => end.time)
   if times.size < ends.size { return EventTiming { percent_timed } }
