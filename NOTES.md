@@ -1,7 +1,7 @@
 # Notes
 
 ## Open questions
-- Should the timing warning's margin grow with the number of slices, as the light's does with positions? The worst of many slices is usually an unlucky one. A cube that's 2% better than its target, at a trigger of 1 and just enough photons not to be rough, fails with no warning on 44 seeds of 100 with 20 slices, and on 3 with four. The margin is the ticket's.
+- Should the timing warning's margin grow with the number of slices, as the light's does with positions? The worst of many slices is usually an unlucky one. A cube that's 2% better than its target, at a trigger of 1 and just enough photons not to be rough, fails with no warning on 44 seeds of 100 with 20 slices, and on 3 with four. For now the margin is the one that README.md gives.
 
 ## Rules that must always hold
 1. Every photon ends in exactly one counted fate.

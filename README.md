@@ -28,7 +28,7 @@ A design gets a warning when a longer run might give another answer. A warning n
 
        The bounce limit may have changed these figures. Raise --bounce-limit.
 
-3. **The grid,** when no position is dim, and two sensors on one face have middles whose x differ by more than 0 but less than two cells' length. Every tested position may then be beside a sensor. This ignores y, so it never comes for sensors that line up with `--across`.
+3. **The grid,** when no position is dim, and two sensors on one face have middles whose x differ by more than 0 but less than two cells' length. Every tested position may then be beside a sensor. This ignores y, so it says nothing of dim spots between sensors that are side by side across the bar.
 
        The grid may miss dim spots between sensors. Raise --along to be sure.
 
@@ -143,7 +143,7 @@ The figures have limits:
 - A resolution is a standard deviation at one x. It leaves out how `time ns` changes along the bar, which is large for a lone end. It only sees the bar's width at the tested positions, so `--across 1` hides how events differ across it.
 - `position mm` uses one slope for all the slices that have it, so it misleads where the difference isn't a straight line.
 - An end just counts photoelectrons. There's no pulse shape, dark count or coincidence window.
-- A timed run holds at most one slice's arrival times, at about 16 bytes for each photon that its ends detect. A hundred million take 1.5 GB.
+- A timed run holds at most one slice's arrival times, at about 16 bytes for each photon that its ends detect. A hundred million take 1.5 GB. It also keeps 100 to 200 bytes more for each position than an untimed run.
 
 ## What's proved, and what's tested
 
@@ -160,7 +160,7 @@ Proved about sensors:
 - The names in `ends` are accepted exactly when each is a sensor's or a row's, and no sensor is listed twice. A sensor is wired only to the end that lists it or its row. A row's name takes in every one of its sensors, and no other.
 
 Proved about timing:
-- Every slice of a timed design is judged. It's marked as poorly timed exactly when it has no resolution, or one above `resolution_ns`, or times fewer than `detected_percent` of events. Working out a resolution and the other times is only tested.
+- Every slice of a timed design is judged. It's marked as poorly timed exactly when it has no resolution, or one above `resolution_ns`, or times fewer than `detected_percent` of events. Apart from the next rule, working out those figures is only tested.
 - A timed design never passes while any tested position's own light would fire every end in fewer than `detected_percent` of its events. The formula for an end's chance of firing is only tested.
 - Adding `timing` changes no position's fates or arrival statistics, nor which positions are dim or dimmest.
 - At each position, an end has as many arrival times as its own sensors detected photons, and the ends together have no more than were detected. That these are the photons' own times, each used once, is only tested.
@@ -185,10 +185,10 @@ Only tested:
 - Where the positions are, and the statistics of arrival times.
 - The printed figures and warnings, against a plain list of every photon's fate, on grids of up to 4 x 4.
 - An end's firing time, against events that are drawn one by one, and against the gamma distribution at triggers up to 5,000.
-- The timing table, its marks and a comparison's two columns, against a plain list of every photon's fate, and that the rest of the report is the untimed design's, apart from the verdict.
+- The timing table, its marks and a comparison's two columns, against a plain list of every photon's fate, with the sensors at the ends or anywhere along the bar, and that the rest of the report is the untimed design's, apart from the verdict.
 - That sampling error seldom gives an untimed design a wrong verdict with no warning: less than 1 time in 40, for a design that's right at its target, on 1, 60 or a million positions. With a low bounce limit too, it's at most 1 seed in 20 for a light guide.
 - Which designs are warned that the bounce limit may have changed their figures, and the order of a design's warnings. With neither warning of the limit, lifting it adds at most 1% to any position's signal.
-- Which designs get a timing warning, and that luck gives a cube the wrong verdict on its resolution with no warning on at most 1 seed in 20, on up to four slices.
+- Which designs get a timing warning, and that luck seldom gives the wrong verdict with no warning to a cube whose resolution is 2% from its target: at most 1 seed in 20, on up to four slices. On 20 slices, it can be nearly half of them.
 - That a comparison prints each design's own row and warnings, in order, and then the close pairs, for up to five designs. So a close pair changes no verdict, figure or order.
 - That two cubes that are truly equal are called too close on at least 95 seeds of 100, on 1, 8 or 60 positions.
 - Which designs get the grid's warning, for up to six sensors on any faces, and that both commands give a design the same warnings.
