@@ -135,3 +135,81 @@ PASS
   The timing target is 0.2 ns. Poorly timed slices: 0 of 10.
   The timing figures are rough. Raise --photons to be sure.
 END
+
+# One slice's middle is right at the near sensor's edge, and another's is a micrometer beyond the far
+# one's. The spare sensor is in no end, so it doesn't widen the stretch that has a position.
+cat > edges.json <<END
+{
+  "bar": {"length_mm": 500, "width_mm": 40, "thickness_mm": 10},
+  "plastic": {"absorption_length_mm": 2100},
+  "finish": {"surface": "polished", "wrap": "foil"},
+  "sensors": [
+    {"name": "near", "face": "top", "x_mm": [150, 160], "efficiency": 0.4},
+    {"name": "far", "face": "top", "x_mm": [340, 349.999], "efficiency": 0.4},
+    {"name": "spare", "face": "right", "y_mm": [17, 23], "efficiency": 0.4}
+  ],
+  "target": {"photons_per_event": 2000, "threshold_photoelectrons": 10, "detected_percent": 99},
+  "timing": {"ends": [["near"], ["far"]], "trigger_photoelectrons": 2, "resolution_ns": 0.5}
+}
+END
+expect 0 report edges.json --photons 30000 --along 5 --across 2 <<END
+A 500 x 40 x 10 mm bar, tested at 5 x 2 positions with 30,000 photons each (seed 1)
+
+Light along the bar: the share that enters a sensor, and photoelectrons per event (* is dim)
+  x mm  collected   y=10    y=30
+    50     24.28%  194.3   199.9   ####################
+   150     38.55%  307.3   310.7   ##############################
+   250     26.69%  213.4   217.5   #####################
+   350     39.02%  306.3   315.8   ##############################
+   450     25.19%  203.7   201.0   ####################
+
+Arrival times at sensor "near", in ns
+  x mm  photoelectrons  sample  first  mean  spread
+    50           111.1    3334   0.60  4.61    3.66
+   150           224.8    6744   0.01  3.08    3.20
+   250            87.7    2630   0.57  4.75    3.80
+   350            50.3    1508   1.22  6.07    3.73
+   450            49.2    1475   1.71  6.30    3.58
+
+Arrival times at sensor "far", in ns
+  x mm  photoelectrons  sample  first  mean  spread
+    50            52.0    1560   1.80  6.46    4.11
+   150            50.4    1513   1.19  6.05    4.10
+   250            89.8    2695   0.61  4.66    3.62
+   350           216.4    6491   0.00  3.12    3.32
+   450           105.2    3156   0.68  4.56    3.43
+
+Arrival times at sensor "spare", in ns
+  x mm  photoelectrons  sample  first  mean  spread
+    50            34.0    1020   2.38  7.51    4.81
+   150            33.7    1012   1.91  7.26    4.98
+   250            38.0    1139   1.37  6.79    4.84
+   350            44.4    1332   0.83  6.21    5.40
+   450            48.0    1440   0.29  5.36    5.25
+
+Event timing at a trigger of 2 (* is poorly timed)
+  x mm  events timed  time ns  resolution ns  difference ns  position mm
+    50       100.00%    1.710          0.155         -1.529            -
+   150       100.00%    0.860          0.126         -1.584         15.7
+   250       100.00%    0.850          0.076          0.015          9.5
+   350       100.00%    0.927          0.136          1.711            -
+   450       100.00%    1.659          0.142          1.446            -
+
+Fates
+  detected                            37049   12.35%
+  entered a sensor undetected         55190   18.40%
+  absorbed in the plastic             63309   21.10%
+  absorbed by the wrap               144452   48.15%
+  escaped                                 0    0.00%
+  reached the bounce limit of 10000       0    0.00%
+  all photons                        300000  100.00%
+
+Dim regions, where too many events would be missed
+  none
+
+PASS
+  The target is to detect 99% of events at a threshold of 10, which takes 18.8 photoelectrons on average.
+  The dimmest position, x=50 y=10 mm, gives 194.3 and detects 100.00%.
+  The timing target is 0.5 ns. Poorly timed slices: 0 of 5.
+  The grid may miss dim spots between sensors. Raise --along to be sure.
+END
