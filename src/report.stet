@@ -4,10 +4,11 @@ import unicode { Align }
 import ./photon { Loss }
 import ./readout { Readout }
 import ./regions { Run }
-import ./study { Doubt, Study }
+import ./study { Study }
 import ./survey { Plan, Ruler }
 import ./tally { Tally }
 import ./timing
+import ./warnings
 
 const graph_width = 30
 
@@ -80,24 +81,24 @@ pub fn comparison(candidates: [Candidate], plan: Plan) -> Text uses nothing {
   is_any_timed = candidates.any(candidate => candidate.study.design.timing is not none)
   if is_any_timed { rows[0] += ["events timed", "resolution ns"] }
 
-  var warnings = ""
+  var notes = ""
   ranking = ranked(candidates, plan)
   for candidate in ranking {
     var row = candidate.row()
     if is_any_timed { row += worst_timing(candidate.study) }
     rows.push(row)
-    for doubt in candidate.study.doubts() {
-      warnings += "{candidate.shown_name()}: {warning(doubt)}\n"
+    for warning in warnings.of(candidate.study) {
+      notes += "{candidate.shown_name()}: {warning.message}\n"
     }
   }
 
   for place in close_places(ranking) {
-    warnings += "{ranking[place - 1].shown_name()} and {ranking[place].shown_name()}"
+    notes += "{ranking[place - 1].shown_name()} and {ranking[place].shown_name()}"
       + " are too close to rank. Raise --photons to be sure.\n"
   }
 
   alignments: List<Align> = [:left, :left] + List.filled(rows[0].size - 2, Align.right)
-  section("Designs {coverage(plan)}", unicode.format_table(rows, alignments) + warnings)
+  section("Designs {coverage(plan)}", unicode.format_table(rows, alignments) + notes)
 }
 
 fn Candidate.shown_name(self) -> Text { printf.replace_control_chars(@name) }
@@ -266,15 +267,6 @@ fn stretch(run: Run, ruler: Ruler) -> Text {
   "{millimeters(ruler.edge(run.from))} to {millimeters(ruler.edge(run.to))}"
 }
 
-table warning(doubt: Doubt) -> Str {
-  :close_call         => "This is within sampling error of the target. Raise --photons to be sure."
-  :shortfall_at_limit => "The photons at the bounce limit could make up the shortfall. Raise --bounce-limit."
-  :light_at_limit     => "The bounce limit may have changed these figures. Raise --bounce-limit."
-  :coarse_grid        => "The grid may miss dim spots between sensors. Raise --along to be sure."
-  :rough_timing       => "The timing figures are rough. Raise --photons to be sure."
-  :close_resolution   => "The resolution is within sampling error of its target. Raise --photons to be sure."
-}
-
 fn conclusion(study: Study) -> Text {
   target = study.design.target
   (x, y) = study.survey.grid.position(study.verdict.dimmest)
@@ -286,7 +278,7 @@ fn conclusion(study: Study) -> Text {
       + "The dimmest position, x={millimeters(x)} y={millimeters(y)} mm,"
       + " gives {study.signal(dimmest).to_fixed(1)} and detects {events_detected(study, dimmest)}.\n"
       + timing_conclusion(study)
-      + study.doubts().map(warning).join("\n"),
+      + warnings.of(study).map(warning => warning.message).join("\n"),
   )
 }
 

@@ -220,7 +220,7 @@ test "a name can't forge a line of the output" {
   plan = Plan { photons: 1, along: 1, across: 1 }
   study = Study.run(design.read(lopsided.replace("lid", `lid\nPASS`)), plan)
   output = full(study) + comparison([Candidate { name: "bar\nPASS", study }], plan)
-  expect not study.doubts().is_empty()
+  expect not warnings.of(study).is_empty()
   expect output.lines().count(line => line.trim().starts_with("PASS")) == Int(study.verdict.passes)
 }
 
@@ -266,11 +266,11 @@ test "a comparison is each design's own row and warnings, and then the close pai
     (not study.verdict.passes, -F64(study.design.target.photons_per_event) * fewest(study))
   })
 
-  var rows = List<Text>(), warnings = List<Text>(), pairs = List<Text>()
+  var rows = List<Text>(), own = List<Text>(), pairs = List<Text>()
   for place, lower in ranking {
     alone = printed.section(comparison([lower], plan), "Designs")
     rows.push(alone[1])
-    warnings.extend(alone[2..])
+    own.extend(alone[2..])
     higher = ranking.get(place - 1) else continue
     (a, p) = (fewest(higher.study), F64(higher.study.design.target.photons_per_event))
     (b, q) = (fewest(lower.study), F64(lower.study.design.target.photons_per_event))
@@ -283,7 +283,7 @@ test "a comparison is each design's own row and warnings, and then the close pai
     }
   }
 
-  expect printed.section(comparison(candidates, plan), "Designs")[1..] == rows + warnings + pairs
+  expect printed.section(comparison(candidates, plan), "Designs")[1..] == rows + own + pairs
 }
 
 type Ends = lid_alone | together | end_then_lid | lid_then_end

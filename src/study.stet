@@ -202,83 +202,6 @@ pub fn Study.dim_regions(self) -> List<Region> {
   regions.find(@verdict.is_dim, @plan.along, @plan.across)
 }
 
-// A reason that a longer run might give another answer.
-pub type Doubt =
-  | close_call
-  | shortfall_at_limit
-  | light_at_limit
-  | coarse_grid
-  | rough_timing
-  | close_resolution
-
-// The timing figures are rough unless a slice launches this many events' photons.
-const smooth_timing_events = 30
-
-// In the order that they're printed.
-pub fn Study.doubts(self) -> List<Doubt> {
-  var doubts = List<Doubt>()
-  if @is_close_call(@dimmest().detected()) { doubts.push(:close_call) }
-  if @bounce_limit_doubt() is some(doubt) { doubts.push(doubt) }
-  if @verdict.has_enough_light() and @is_grid_coarse() { doubts.push(:coarse_grid) }
-  if @timing_doubt() is some(doubt) { doubts.push(doubt) }
-  doubts
-}
-
-fn Study.bounce_limit_doubt(self) -> Doubt? {
-  if @could_make_up_shortfall() { return :shortfall_at_limit }
-  is_over_one_percent = @survey.cells.any(cell => 100 * cell.at_bounce_limit > cell.detected())
-  if is_over_one_percent { :light_at_limit } else { none }
-}
-
-// The photons at the bounce limit may make up the whole shortfall, or the part that luck can't.
-fn Study.could_make_up_shortfall(self) -> Bool {
-  if @verdict.has_enough_light() { return false }
-
-  counts = @survey.cells.map(cell => Size(cell.detected() + cell.at_bounce_limit))
-  at_best = verdict.judge(counts, @plan.photons, @design.target)
-  at_best.passes
-    or (not @is_close_call(@dimmest().detected()) and @is_close_call(counts[at_best.dimmest]))
-}
-
-fn Study.is_close_call(self, dimmest: Size) -> Bool {
-  verdict.is_close_call(dimmest, @survey.cells.size, @plan.photons, @design.target)
-}
-
-// Whether two sensors on one face are apart along the bar, but by less than two cells. Then the
-// tested positions may all be beside sensors, and none between them.
-fn Study.is_grid_coarse(self) -> Bool {
-  layout = @design.detector.layout
-
-  // Twice a middle's x is exact, so rounding can't decide a gap of just two cells.
-  middles = layout.sensors
-    .map(sensor => {
-      (from, to) = sensor.patch.x_edges(layout.bar)
-      (Int(sensor.patch.face), i128(from.units) + to.units)
-    })
-    .sorted()
-
-  for at in 1..middles.size {
-    ((face, middle), (next_face, next)) = (middles[at - 1], middles[at])
-    if face == next_face
-        and 0 < (next - middle) * @plan.along < 4 * i128(layout.bar.length_mm.units) {
-      return true
-    }
-  }
-
-  false
-}
-
-fn Study.timing_doubt(self) -> Doubt? {
-  readout = try @design.timing
-  if @plan.photons * @plan.across < smooth_timing_events * @design.target.photons_per_event {
-    return :rough_timing
-  }
-
-  wanted = F64(readout.resolution_ns)
-  error = wanted / (@plan.events(@design.target) * F64(@plan.across)).sqrt()
-  if ((try @worst_resolution()) - wanted).abs() < error { :close_resolution } else { none }
-}
-
 // Whether luck could have decided which of two designs that had the same plan ranks higher.
 pub fn Study.is_too_close_to(self, other: Study) -> Bool {
   claim result == are_too_close(self, other)

@@ -3,6 +3,7 @@ import ./design
 import ./detector { Nanoseconds }
 import ./geometry { Face }
 import ./readout { Resolution, Wiring }
+import ./warnings
 
 // A clear, smooth, bare bar with a sensor all over each of `faces`. `share` is the true chance that
 // a photon from its dimmest position is detected.
@@ -38,7 +39,7 @@ fn KnownBar.misleading_seeds(self, should_pass: Bool, plan: Plan) -> Int {
   var misleading = 0
   for seed in 0..100 {
     study = Study.run(borderline, Plan { ..plan, seed })
-    is_warned = study.doubts().any(doubt => doubt is :close_call | :shortfall_at_limit)
+    is_warned = warnings.of(study).any(warning => warning is :close_call | :shortfall_at_limit)
     misleading += Int(study.verdict.passes != should_pass and not is_warned)
   }
 
@@ -81,7 +82,7 @@ fn mistimed_seeds(trigger: Int, should_pass: Bool, plan: Plan) -> Int {
   var misleading = 0
   for seed in 0..100 {
     study = Study.run(timed_cube(trigger, target), Plan { ..plan, seed })
-    misleading += Int(study.verdict.passes != should_pass and study.doubts().is_empty())
+    misleading += Int(study.verdict.passes != should_pass and warnings.of(study).is_empty())
   }
 
   misleading

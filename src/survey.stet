@@ -28,6 +28,8 @@ pub data Plan {
 
 pub Plan is cli.Cli
 
+pub fn Plan.positions(self) -> Size { @along * @across }
+
 // The number of events whose photons each position launches, which is README.md's k.
 pub fn Plan.events(self, target: Target) -> F64 { F64(@photons) / F64(target.photons_per_event) }
 
@@ -74,7 +76,7 @@ pub fn run(detector: Detector, plan: Plan) -> Survey {
   claim are_flashes(result.cells, 0, detector, plan, result.grid, none)
 
   grid = Grid(detector.layout.bar, plan)
-  cells = parallel.filled_by(plan.along * plan.across, cell => {
+  cells = parallel.filled_by(plan.positions(), cell => {
     flash(detector, plan, grid, cell, wiring: none).tally
   })
 

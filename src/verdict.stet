@@ -45,18 +45,6 @@ pub fn judge(
   Verdict { is_dim, dimmest, is_poorly_timed, passes }
 }
 
-// Whether luck could have put the dimmest position's count on its side of the target. A false pass
-// needs luck at one position, so it's allowed two standard errors. A false failure can come from
-// any position, so it's allowed enough more to be that many times rarer at each.
-pub fn is_close_call(dimmest: Size, positions: Size, photons: PhotonCount, target: Target) -> Bool {
-  count = F64(dimmest)
-  needed = target.needed_signal() / target.signal(1, photons)
-
-  // A normal tail falls at least as fast as exp(-errors^2 / 2).
-  errors = if count < needed { (4.0 + 2.0 * F64(positions).ln()).sqrt() } else { 2.0 }
-  (count - needed).abs() < errors * max(needed, count).sqrt()
-}
-
 // What a design is ranked by: the photons that were detected from its dimmest position, and the
 // number that an event makes.
 pub data Brightness { detected: Size, photons_per_event: Count }

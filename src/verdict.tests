@@ -16,41 +16,6 @@ test "the first of equally dim positions is named" {
   expect judge([400, 0, 0], 10_000, target).dimmest == 1
 }
 
-test "a call is close near the target, or when there are too few photons to tell" {
-  expect is_close_call(each(265, 300, 336), 1, 10_000, target)
-  expect not is_close_call(each(0, 264, 337), 1, 10_000, target)
-  expect is_close_call(each(0, 1), 1, 1, target)
-}
-
-test "among more positions, a larger shortfall is a close call, but not a larger surplus" {
-  expect is_close_call(each(240, 336), 60, 10_000, target)
-  expect not is_close_call(each(239, 337), 60, 10_000, target)
-}
-
-type Hundreds = Int where 1 <= it <= 2000
-
-test "the exact chance of a wrong verdict that isn't a close call is under 1 in 40" (
-  photons: Hundreds,
-) {
-  // The hardest design to judge is right at the target everywhere. Its counts are binomial.
-  positions = each(1, 60, 1_000_000)
-  share = 20.0.ln() / 100.0
-  var chance = (1.0 - share).powi(photons), sure_failure = 0.0, sure_pass = 0.0
-  for count in 0..=photons {
-    if chance > 1e-30 and not is_close_call(count, positions, photons, target) {
-      if judge([count], photons, target).passes {
-        sure_pass += chance
-      } else {
-        sure_failure += chance
-      }
-    }
-
-    chance *= F64(photons - count) / F64(count + 1) * share / (1.0 - share)
-  }
-
-  expect sure_pass < 0.025 and F64(positions) * sure_failure < 0.025
-}
-
 fn brightness(detected: Size, photons_per_event: Count) -> Brightness {
   Brightness { detected, photons_per_event }
 }

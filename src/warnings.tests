@@ -3,20 +3,64 @@ import ./design { Design }
 import ./geometry { Face }
 import ./printed
 import ./report { Candidate }
-import ./study { Study }
-import ./survey { Plan }
+import ./verdict
 
 type Few = Int where 1 <= it <= 4
 type Dozen = Int where 1 <= it <= 12
 type Dozens = Int where 1 <= it <= 40
 
 // A report ends with its warnings, and a comparison has to give the same ones in the same order.
-fn warnings(study: Study) -> List<Text> {
+fn printed_warnings(study: Study) -> List<Text> {
   verdict = if study.verdict.passes { "PASS" } else { "FAIL" }
   lines = printed.section(report.full(study), verdict).filter(line => line.contains("Raise --"))
   compared = report.comparison([Candidate { name: "bar", study }], study.plan)
   expect printed.section(compared, "Designs")[2..] == lines.map(line => "bar: {line}")
   lines
+}
+
+// This needs a signal of 2.996, which is 300 photons of 10,000.
+const modest_target = Target {
+  photons_per_event: 100,
+  threshold_photoelectrons: 1,
+  detected_percent: 95.0,
+}
+
+test "a call is close near the target, or when there are too few photons to tell" {
+  plan = Plan { photons: 10_000, along: 1, across: 1 }
+  expect is_close_call(each(265, 300, 336), plan, modest_target)
+  expect not is_close_call(each(0, 264, 337), plan, modest_target)
+  expect is_close_call(each(0, 1), Plan { ..plan, photons: 1 }, modest_target)
+}
+
+test "among more positions, a larger shortfall is a close call, but not a larger surplus" {
+  plan = Plan { photons: 10_000, along: 20, across: 3 }
+  expect is_close_call(each(240, 336), plan, modest_target)
+  expect not is_close_call(each(239, 337), plan, modest_target)
+}
+
+type Hundreds = Int where 1 <= it <= 2000
+
+test "the exact chance of a wrong verdict that isn't a close call is under 1 in 40" (
+  photons: Hundreds,
+) {
+  // The hardest design to judge is right at the target everywhere. Its counts are binomial.
+  (along, across) = each((1, 1), (20, 3), (1000, 1000))
+  plan = Plan { photons, along, across }
+  share = 20.0.ln() / 100.0
+  var chance = (1.0 - share).powi(photons), sure_failure = 0.0, sure_pass = 0.0
+  for count in 0..=photons {
+    if chance > 1e-30 and not is_close_call(count, plan, modest_target) {
+      if verdict.judge([count], photons, modest_target).passes {
+        sure_pass += chance
+      } else {
+        sure_failure += chance
+      }
+    }
+
+    chance *= F64(photons - count) / F64(count + 1) * share / (1.0 - share)
+  }
+
+  expect sure_pass < 0.025 and F64(along * across) * sure_failure < 0.025
 }
 
 // A patch that starts and ends on a multiple of 5 mm, unless it's on an end, where it has no x.
@@ -73,7 +117,7 @@ test "a bar with no dim position is warned of any two sensors that the grid can'
   }))
 
   is_lit = study.survey.cells.all(cell => cell.detected() > 0)
-  expect warnings(study).has(grid_warning) == (is_lit and is_crowded)
+  expect printed_warnings(study).has(grid_warning) == (is_lit and is_crowded)
 }
 
 // A short guide with a sensor all over each end. A high trigger leaves slices with no resolution.
@@ -122,7 +166,7 @@ test "timing is called rough, or else close if the worst resolution is near its 
       []
     }
 
-    given = warnings(Study.run(timed_guide(trigger, target), plan))
+    given = printed_warnings(Study.run(timed_guide(trigger, target), plan))
     expect given.filter(line => line == rough_warning or line == timing_warning) == expected
   }
 }
@@ -152,7 +196,7 @@ test "with no word of the bounce limit, lifting it adds at most 1% to any signal
   run: HurriedRun,
 ) {
   hurried = run.study()
-  if warnings(hurried).any(line => line.ends_with("Raise --bounce-limit.")) { return }
+  if printed_warnings(hurried).any(line => line.ends_with("Raise --bounce-limit.")) { return }
 
   patient = Study.run(hurried.design, Plan { ..hurried.plan, bounce_limit: 1_000_000_000 })
   for at, cell in patient.survey.cells {
@@ -173,7 +217,7 @@ test "photons at the limit get one warning, if they're over 1% of any position's
   study = run.study()
   is_cut_short =
     study.survey.cells.any(cell => F64(cell.at_bounce_limit) > F64(cell.detected()) / 100.0)
-  given = warnings(study)
+  given = printed_warnings(study)
   expect given.has(limit_warning) == (is_cut_short and not given.has(shortfall_warning))
 }
 
@@ -181,13 +225,13 @@ test "one photon at the limit is over 1% of 99 that are detected, but not of 100
   (photons, detected) = each((332, 99), (333, 100))
   study = Study.run(timed_guide(1, 1.0), Plan { photons, along: 1, across: 1, bounce_limit: 40 })
   expect study.dimmest().detected() == detected and study.dimmest().at_bounce_limit == 1
-  expect warnings(study).has(limit_warning) == (detected == 99)
+  expect printed_warnings(study).has(limit_warning) == (detected == 99)
 }
 
 test "warnings come in the order of light, the bounce limit, the grid and timing" (
   run: HurriedRun,
 ) {
-  given = warnings(run.study())
+  given = printed_warnings(run.study())
   order: List<Text> = [
     luck_warning,
     shortfall_warning,
