@@ -3,6 +3,7 @@ import cli
 import io
 import system
 import ./design { Design }
+import ./ranking { Candidate }
 import ./report
 import ./study { Study, least_photons }
 import ./survey { Plan }
@@ -62,7 +63,7 @@ fn run(command: Command) -> (Text, Bool) {
     :compare(files, plan) => {
       // All are read first, so that a mistake in the last is found without a wait.
       designs = files.map(file => load(file, plan))
-      candidates = List.filled_by(files.size, at => report.Candidate {
+      candidates = List.filled_by(files.size, at => Candidate {
         name: "{files[at]}",
         study: Study.run(designs[at], plan),
       })

@@ -2,6 +2,7 @@
 import printf
 import unicode { Align }
 import ./photon { Loss }
+import ./ranking { Candidate, close_places, ranked }
 import ./readout { Readout }
 import ./regions { Run }
 import ./study { Study }
@@ -24,53 +25,6 @@ pub fn full(study: Study) -> Text uses nothing {
   sections.join("\n")
 }
 
-pub data Candidate { name: Text, study: Study }
-
-// Designs that pass come first, and then those whose dimmest position is brighter.
-// With the same photons launched in each, signals can be compared without dividing, and so exactly.
-fn ranked(candidates: [Candidate], plan: Plan) -> List<Candidate> {
-  require candidates.all(candidate => candidate.study.plan == plan)
-  claim is_permutation(result, candidates)
-  claim every later in 0..result.size {
-    every earlier in 0..later { not is_better(result[later].study, result[earlier].study) }
-  }
-
-  candidates.sorted_by(candidate => {
-    study = candidate.study
-    (not study.verdict.passes, -study.design.target.photons_per_event * study.dimmest().detected())
-  })
-}
-
-spec fn is_better(one: Study, other: Study) -> Bool {
-  if one.verdict.passes != other.verdict.passes { return one.verdict.passes }
-  least_light(one) > least_light(other)
-}
-
-// The photoelectrons of an event at the dimmest position, times the photons launched from there.
-spec fn least_light(study: Study) -> Int {
-  study.design.target.photons_per_event * study.survey.cells[study.verdict.dimmest].detected()
-}
-
-// The places in a ranking whose design is too close to the one above it.
-fn close_places(ranking: [Candidate]) -> List<Int> {
-  claim every place in 1..ranking.size {
-    result.has(place) == ranking[place - 1].study.is_too_close_to(ranking[place].study)
-  }
-
-  // Each comes once, in the order of the ranking.
-  claim every place in result { 1 <= place < ranking.size }
-  claim every at in 1..result.size { result[at - 1] < result[at] }
-
-  var places = List<Int>()
-  for place in 1..ranking.size {
-    invariant every done in places { 1 <= done < place }
-
-    if ranking[place - 1].study.is_too_close_to(ranking[place].study) { places.push(place) }
-  }
-
-  places
-}
-
 pub fn comparison(candidates: [Candidate], plan: Plan) -> Text uses nothing {
   var rows: List<List<Text>> = [
     [
@@ -82,18 +36,18 @@ pub fn comparison(candidates: [Candidate], plan: Plan) -> Text uses nothing {
   if is_any_timed { rows[0] += ["events timed", "resolution ns"] }
 
   var notes = ""
-  ranking = ranked(candidates, plan)
-  for candidate in ranking {
-    var row = candidate.row()
+  order = ranked(candidates, plan)
+  for candidate in order {
+    var row = summary_row(candidate)
     if is_any_timed { row += worst_timing(candidate.study) }
     rows.push(row)
     for warning in warnings.of(candidate.study) {
-      notes += "{candidate.shown_name()}: {warning.message}\n"
+      notes += "{shown_name(candidate)}: {warning.message}\n"
     }
   }
 
-  for place in close_places(ranking) {
-    notes += "{ranking[place - 1].shown_name()} and {ranking[place].shown_name()}"
+  for place in close_places(order) {
+    notes += "{shown_name(order[place - 1])} and {shown_name(order[place])}"
       + " are too close to rank. Raise --photons to be sure.\n"
   }
 
@@ -101,18 +55,19 @@ pub fn comparison(candidates: [Candidate], plan: Plan) -> Text uses nothing {
   section("Designs {coverage(plan)}", unicode.format_table(rows, alignments) + notes)
 }
 
-fn Candidate.shown_name(self) -> Text { printf.replace_control_chars(@name) }
+fn shown_name(candidate: Candidate) -> Text { printf.replace_control_chars(candidate.name) }
 
-fn Candidate.row(self) -> List<Text> {
-  total = @study.survey.total()
+fn summary_row(candidate: Candidate) -> List<Text> {
+  study = candidate.study
+  total = study.survey.total()
   widest = total.by_sensor.filter_map(sensor => sensor.timing()).max_by(times => times.spread)
   [
-    @name,
-    outcome(@study),
+    candidate.name,
+    outcome(study),
     collected(total),
-    @study.signal(total).to_fixed(1),
-    @study.signal(@study.dimmest()).to_fixed(1),
-    events_detected(@study, @study.dimmest()),
+    study.signal(total).to_fixed(1),
+    study.signal(study.dimmest()).to_fixed(1),
+    events_detected(study, study.dimmest()),
     widest?.spread.to_fixed(2) else "-",
     "{total.at_bounce_limit}",
   ]

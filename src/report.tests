@@ -261,17 +261,17 @@ test "a comparison is each design's own row and warnings, and then the close pai
     study: Study.run(rivals[at].design(), plan),
   })
 
-  ranking = candidates.sorted_by(candidate => {
+  order = candidates.sorted_by(candidate => {
     study = candidate.study
     (not study.verdict.passes, -F64(study.design.target.photons_per_event) * fewest(study))
   })
 
   var rows = List<Text>(), own = List<Text>(), pairs = List<Text>()
-  for place, lower in ranking {
+  for place, lower in order {
     alone = printed.section(comparison([lower], plan), "Designs")
     rows.push(alone[1])
     own.extend(alone[2..])
-    higher = ranking.get(place - 1) else continue
+    higher = order.get(place - 1) else continue
     (a, p) = (fewest(higher.study), F64(higher.study.design.target.photons_per_event))
     (b, q) = (fewest(lower.study), F64(lower.study.design.target.photons_per_event))
     n = F64(run.along * run.across)

@@ -10,7 +10,7 @@ import ./sample { detected_at, go_by_signal }
 import ./survey { PhotonCount, Plan, Survey, counts_once }
 import ./tally { Tally }
 import ./timing { EventTiming, percent_all_fire }
-import ./verdict { Brightness, Verdict }
+import ./verdict { Verdict }
 
 pub type Study {
   pub readonly design: Design,
@@ -200,30 +200,4 @@ pub fn Study.dim_regions(self) -> List<Region> {
   claim @verdict.passes == (result.is_empty() and not @verdict.is_poorly_timed.has(true))
 
   regions.find(@verdict.is_dim, @plan.along, @plan.across)
-}
-
-// Whether luck could have decided which of two designs that had the same plan ranks higher.
-pub fn Study.is_too_close_to(self, other: Study) -> Bool {
-  claim result == are_too_close(self, other)
-
-  @verdict.passes == other.verdict.passes
-    and verdict.is_too_close(@brightness(), other.brightness(), @survey.cells.size)
-}
-
-// The rule in README.md, with its whole-number terms on the left, where they're exact.
-spec fn are_too_close(higher: Study, lower: Study) -> Bool {
-  a = higher.survey.cells[higher.verdict.dimmest].detected()
-  b = lower.survey.cells[lower.verdict.dimmest].detected()
-  (p, q) = (higher.design.target.photons_per_event, lower.design.target.photons_per_event)
-  n = higher.plan.along * higher.plan.across
-  excess = (p * a - q * b) * (p * a - q * b) - 4 * ((a + b) * p * q)
-  higher.verdict.passes == lower.verdict.passes
-    and (excess <= 0 or F64(excess) <= 2.0 * F64(n).ln() * F64((a + b) * p * q))
-}
-
-fn Study.brightness(self) -> Brightness {
-  Brightness {
-    detected: @dimmest().detected(),
-    photons_per_event: @design.target.photons_per_event,
-  }
 }

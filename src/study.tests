@@ -2,6 +2,7 @@
 import ./design
 import ./detector { Nanoseconds }
 import ./geometry { Face }
+import ./ranking
 import ./readout { Resolution, Wiring }
 import ./warnings
 
@@ -113,7 +114,7 @@ test "on any grid, at most 1 seed in 20 parts two designs that are truly equal" 
     // Different seeds stand for designs that are too unlike to share their luck.
     plan = Plan { photons: 600, along, across, seed }
     rival = Study.run(other, Plan { ..plan, seed: seed + 100 })
-    parted += Int(not Study.run(one, plan).is_too_close_to(rival))
+    parted += Int(not ranking.are_too_close(Study.run(one, plan), rival))
   }
 
   expect parted <= 5

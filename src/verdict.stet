@@ -1,5 +1,5 @@
 // Judges a design by the photons that were detected from each tested position, and by its timing.
-import ./detection { Count, Target }
+import ./detection { Target }
 import ./survey { PhotonCount }
 
 pub type Verdict {
@@ -43,26 +43,4 @@ pub fn judge(
   dimmest = detected.find_min_by(count => count) else panic("there's at least one position")
   passes = not is_dim.has(true) and not is_poorly_timed.has(true)
   Verdict { is_dim, dimmest, is_poorly_timed, passes }
-}
-
-// What a design is ranked by: the photons that were detected from its dimmest position, and the
-// number that an event makes.
-pub data Brightness { detected: Size, photons_per_event: Count }
-
-// Whether luck could explain the gap between two designs that were surveyed alike.
-pub fn is_too_close(one: Brightness, other: Brightness, positions: Size) -> Bool {
-  // Luck alone orders a tie, even one where nothing was detected.
-  claim if one.photons_per_event * one.detected == other.photons_per_event * other.detected {
-    result
-  }
-
-  (a, p) = (i128(one.detected), i128(one.photons_per_event))
-  (b, q) = (i128(other.detected), i128(other.photons_per_event))
-  gap = p * a - q * b
-  variance = (a + b) * p * q
-
-  // This is gap^2 <= (4 + 2 ln n) * variance, with only the logarithm's term left to floats. With
-  // one position that's 0, so a gap that's right at the limit isn't decided by rounding.
-  excess = gap * gap - 4 * variance
-  excess <= 0 or F64(excess) <= 2.0 * F64(positions).ln() * F64(variance)
 }

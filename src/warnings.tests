@@ -2,7 +2,8 @@
 import ./design { Design }
 import ./geometry { Face }
 import ./printed
-import ./report { Candidate }
+import ./ranking { Candidate }
+import ./report
 import ./verdict
 
 type Few = Int where 1 <= it <= 4
