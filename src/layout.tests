@@ -1,12 +1,7 @@
-import ./geometry { Millimeters, Span }
+import ./geometry { Millimeters }
+import ./testing/patches { placed, span }
 
 const bar = Bar { length_mm: 1000, width_mm: 50, thickness_mm: 10 }
-
-fn span(from: Millimeters, to: Millimeters) -> Span { Span { from, to } }
-
-fn placed(name: Str, face: Face, u: Span, v: Span) -> Sensor {
-  Sensor { name, patch: Patch { face, u, v }, efficiency: 0.25, coupling_index: 1.5 }
-}
 
 test "a patch may fill its face, but not pass any edge by a micrometer" {
   face = each(Face.all)

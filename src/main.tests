@@ -2,7 +2,7 @@
 import json
 import server/scenarios { CommandResult, run_command, start_command, write_file }
 import ./geometry { Face }
-import ./printed { section }
+import ./testing/printed { section }
 
 // A clear cube that's covered in perfect sensors, so that its report can be worked out by hand.
 fn ideal() -> Text {

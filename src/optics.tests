@@ -1,4 +1,4 @@
-import ./sampling { expect_chance }
+import ./testing/sampling { expect_chance }
 
 const up: Vector = vec3(0.0, 0.0, 1.0)
 const level: Vector = vec3(1.0, 0.0, 0.0)

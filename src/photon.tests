@@ -2,7 +2,7 @@
 import ./detector { Plastic, Roughness }
 import ./geometry { Bar, Extent, Patch }
 import ./layout { Fraction, Layout, RefractiveIndex }
-import ./sampling { expect_chance }
+import ./testing/sampling { expect_chance }
 
 const cube = Bar { length_mm: 10, width_mm: 10, thickness_mm: 10 }
 const rod = Bar { length_mm: 100, width_mm: 10, thickness_mm: 10 }

@@ -1,10 +1,11 @@
 // These tests work out every printed figure again, from a plain list of each photon's fate.
 import json
 import math
-import random
 import ./design { Design }
-import ./photon { Fate, Tracer }
-import ./printed
+import ./photon { Fate }
+import ./testing/fates { Flash, all_fates, count_of, hits, times_at, traced }
+import ./testing/sizes { Dozens, Few }
+import ./testing/printed
 
 // Its sensors are unlike each other and off center, so that no two columns or tables agree. About a
 // quarter of its photons are detected, which is close to the target.
@@ -22,8 +23,6 @@ const lopsided = `
   }
   `
 
-type Few = Int where 1 <= it <= 4
-type Dozens = Int where 1 <= it <= 40
 data SmallRun { photons: Dozens, along: Few, across: Few, seed: Int }
 
 fn SmallRun.plan(self) -> Plan {
@@ -34,34 +33,7 @@ fn SmallRun.study(self) -> Study { Study.run(design.read(lopsided), @plan()) }
 
 fn SmallRun.lines(self, title: Str) -> List<Text> { printed.section(full(@study()), title) }
 
-data Flash { x: Int, y: Int, fates: List<Fate> }
-
-fn SmallRun.flashes(self) -> List<Flash> { traced(design.read(lopsided), @plan()) }
-
-// The design has to be for a bar of the same size as `lopsided`.
-fn traced(tried: Design, plan: Plan) -> List<Flash> {
-  tracer = Tracer(tried.detector)
-  var flashes = List<Flash>()
-  for slice in 0..plan.along {
-    for lane in 0..plan.across {
-      (x, y) = ((120 * slice + 60) / plan.along, (48 * lane + 24) / plan.across)
-      fates = List.filled_by(plan.photons, number => {
-        var rng = random.stream(plan.seed, flashes.size * plan.photons + number)
-        tracer.trace(F64(x), F64(y), plan.bounce_limit, edit rng)
-      })
-
-      flashes.push(Flash { x, y, fates })
-    }
-  }
-
-  flashes
-}
-
-fn all_fates(flashes: [Flash]) -> List<Fate> { flashes.flat_map(flash => flash.fates) }
-
-fn count_of(fates: [Fate], wanted: Fate) -> Int { fates.count(fate => fate == wanted) }
-
-fn hits(fates: [Fate]) -> Int { fates.count(fate => fate is :detected(_, _)) }
+fn SmallRun.flashes(self) -> List<Flash> { traced(design.read(lopsided).detector, @plan()) }
 
 fn signal(count: Int, fates: [Fate]) -> Text { (10.0 * F64(count) / F64(fates.size)).to_fixed(1) }
 
@@ -87,10 +59,6 @@ fn Flash.figures(self) -> Text {
 
 fn darkest(flashes: [Flash]) -> Flash {
   flashes.min_by(flash => (hits(flash.fates), flash.x, flash.y)) else panic("there's a flash")
-}
-
-fn times_at(sensor: Int, fates: [Fate]) -> List<F64> {
-  fates.filter_map(fate => if fate is :detected(at, time) and at == sensor { time } else { none })
 }
 
 fn mean(times: [F64]) -> F64 { math.sum(times) / F64(times.size) }
@@ -123,7 +91,7 @@ test "each sensor's table has only that sensor's photons" (run: SmallRun) {
     flashes = run.flashes()
     for slice in flashes.chunks(run.across) {
       fates = all_fates(slice)
-      times = times_at(sensor, fates).sorted()
+      times = times_at([sensor], fates).sorted()
       figures = match spread(times) {
         some(width) => "{times[0].to_fixed(2)} {mean(times).to_fixed(2)} {width.to_fixed(2)}"
         none => "- - -"
@@ -156,11 +124,13 @@ test "each dim position is inside one printed region, which gives its own dimmes
   lines = run.lines("Dim regions")
   expect (lines == ["none"]) == not flashes.any(flash => flash.is_dim())
 
-  (half_slice, half_lane) = (60 / run.along, 24 / run.across)
-  var covered = List<(Int, Int)>()
+  (half_slice, half_lane) = (60.0 / F64(run.along), 24.0 / F64(run.across))
+  var covered = List<(F64, F64)>()
   for line in lines[1..] {
-    [left, right, front, back] =
-      line.words().filter_map(word => word.to_int()) else panic("a region has four edges")
+    [left, right, front, back] = line.words()
+        .filter_map(word => word.to_int())
+        .map(edge => F64(edge))
+      else panic("a region has four edges")
     inside = flashes.filter(flash => left < flash.x < right and front < flash.y < back)
     (first, last) = (inside[0], inside[inside.size - 1])
     expect line
@@ -200,7 +170,7 @@ test "a warning comes just when a longer run could change the verdict" (run: Sma
 test "a comparison's row sums up the whole bar" (run: SmallRun) {
   flashes = run.flashes()
   (fates, worst) = (all_fates(flashes), darkest(flashes))
-  widest = [0, 1].filter_map(sensor => spread(times_at(sensor, fates))).max()
+  widest = [0, 1].filter_map(sensor => spread(times_at([sensor], fates))).max()
   verdict = if worst.is_dim() { "FAIL" } else { "PASS" }
   output = comparison([Candidate { name: "bar", study: run.study() }], run.plan())
   expect printed.section(output, "Designs")[..2] == [
@@ -341,7 +311,7 @@ fn TimedRun.design(self) -> Design {
 
 fn TimedRun.study(self) -> Study { Study.run(@design(), @plan()) }
 
-fn TimedRun.flashes(self) -> List<Flash> { traced(@design(), @plan()) }
+fn TimedRun.flashes(self) -> List<Flash> { traced(@design().detector, @plan()) }
 
 fn at_least(count: Int, expected: F64) -> F64 {
   var short = 0.0
@@ -360,7 +330,7 @@ fn TimedRun.position(self, flash: Flash) -> PlainPosition {
   fates = flash.fates
   var percent = 100.0, known = List<(F64, F64)>()
   for end in @sensors() {
-    times = end.flat_map(sensor => times_at(sensor, fates)).sorted()
+    times = times_at(end, fates).sorted()
     fired = List.filled_by(times.size + 1, n => at_least(@trigger, 10.0 * F64(n) / F64(fates.size)))
     chance = fired[times.size]
     percent *= chance
@@ -383,7 +353,7 @@ fn TimedRun.position(self, flash: Flash) -> PlainPosition {
   }
 }
 
-data PlainSlice { x: Int, percent: F64, time: F64?, resolution: F64?, difference: F64?, blur: F64? }
+data PlainSlice { x: F64, percent: F64, time: F64?, resolution: F64?, difference: F64?, blur: F64? }
 
 fn if_all_known(figures: [F64?]) -> List<F64>? {
   if figures.has(none) { none } else { figures.filter_map(figure => figure) }
@@ -430,11 +400,11 @@ fn TimedRun.is_between_sensors(self, slice: PlainSlice) -> Bool {
     :bottom(stretch) => stretch.edges()
   }
 
-  not edges.all(x => slice.x < x) and not edges.all(x => slice.x > x)
+  not edges.all(x => slice.x < F64(x)) and not edges.all(x => slice.x > F64(x))
 }
 
 fn fitted_slope(slices: [PlainSlice]) -> F64? {
-  points = slices.filter_map(slice => slice.difference.map(y => (F64(slice.x), y)))
+  points = slices.filter_map(slice => slice.difference.map(y => (slice.x, y)))
   if points.size < 2 { return none }
   (xs, ys) = (points.map(point => point.0), points.map(point => point.1))
   (math.dot(xs, ys) - mean(xs) * math.sum(ys)) / (math.dot(xs, xs) - mean(xs) * math.sum(xs))
@@ -462,7 +432,7 @@ test "the timing table has each slice's own figures, and marks the poor ones" (t
     }
 
     figures: List<F64?> = [
-      F64(slice.x),
+      slice.x,
       slice.percent,
       slice.time,
       slice.resolution,

@@ -1,10 +1,5 @@
-import ./geometry { Face, Millimeters, Patch, Span }
-
-fn span(from: Millimeters, to: Millimeters) -> Span { Span { from, to } }
-
-fn placed(name: Str, face: Face, u: Span, v: Span) -> Sensor {
-  Sensor { name, patch: Patch { face, u, v }, efficiency: 0.25, coupling_index: 1.2 }
-}
+import ./geometry { Face, Millimeters }
+import ./testing/patches { placed, span }
 
 fn member(name: Str, face: Face, u: Span, v: Span) -> Sensor {
   Sensor { ..placed(name, face, u, v), row: "a" }

@@ -1,9 +1,8 @@
 import ./detector { Finish, Plastic }
 import ./geometry { Bar, Face, Patch, Span }
 import ./layout { Layout, Sensor }
-
-type Few = Int where 1 <= it <= 3
-type Dozens = Int where 1 <= it <= 50
+import ./testing/fates { count_of, times_at, traced }
+import ./testing/sizes { Dozens, Few }
 
 fn two_ended() -> Detector {
   sensors = [Face.left, Face.right].map(face => Sensor {
@@ -29,24 +28,15 @@ test "a survey matches a plain list of every photon's fate" (
   bounce_limit: Dozens,
   seed: Int,
 ) {
-  survey = run(two_ended(), Plan { photons, along, across, bounce_limit, seed })
-  tracer = Tracer(two_ended())
+  plan = Plan { photons, along, across, bounce_limit, seed }
+  survey = run(two_ended(), plan)
+  flashes = traced(two_ended(), plan)
   for slice in 0..along {
     for lane, tally in survey.slice(slice) {
-      (x, y) = (F64((120 * slice + 60) / along), F64((60 * lane + 30) / across))
-      fates = List.filled_by(photons, number => {
-        var rng = random.stream(seed, (slice * across + lane) * photons + number)
-        tracer.trace(x, y, bounce_limit, edit rng)
-      })
-
-      expect tally.at_bounce_limit == fates.count(fate => fate is :at_bounce_limit)
-      for loss in Loss.all {
-        expect tally.lost(loss) == fates.count(fate => fate == :lost(loss))
-      }
-
-      for at, sensor in tally.by_sensor {
-        expect sensor.count == fates.count(fate => fate is :detected(index, _) and index == at)
-      }
+      fates = flashes[slice * across + lane].fates
+      expect tally.at_bounce_limit == count_of(fates, :at_bounce_limit)
+      for loss in Loss.all { expect tally.lost(loss) == count_of(fates, :lost(loss)) }
+      for at, sensor in tally.by_sensor { expect sensor.count == times_at([at], fates).size }
     }
 
     expect survey.slice_total(slice).launched == photons * across
@@ -93,24 +83,11 @@ test "an end fires by its own sensors' photons from the position, each taken onc
   seed: Int,
 ) {
   ends = any_ends()
-  survey = run_timed(two_ended(), Plan { photons, along, across, seed }, target, readout(ends))
-  tracer = Tracer(two_ended())
-  expected = List.filled_by(along * across, cell => {
-    (x, y) = ((120 * (cell / across) + 60) / along, (60 * (cell % across) + 30) / across)
-    fates = List.filled_by(photons, number => {
-      var rng = random.stream(seed, cell * photons + number)
-      tracer.trace(F64(x), F64(y), 10_000, edit rng)
-    })
+  plan = Plan { photons, along, across, seed }
+  expected = traced(two_ended(), plan).map(flash => ends.map(names => {
+    sensors = names.map(name => Int(name == "right"))
+    Firing(times_at(sensors, flash.fates), photons, target, 2)
+  }))
 
-    ends.map(names => {
-      times = fates.filter_map(fate => {
-        :detected(sensor, time) = fate else return none
-        if names.has(["left", "right"][sensor]) { time } else { none }
-      })
-
-      Firing(times, fates.size, target, 2)
-    })
-  })
-
-  expect survey.firings == expected
+  expect run_timed(two_ended(), plan, target, readout(ends)).firings == expected
 }

@@ -1,14 +1,11 @@
 // These tests draw designs and runs, and check which warnings both commands print for them.
 import ./design { Design }
 import ./geometry { Face }
-import ./printed
+import ./testing/printed
 import ./ranking { Candidate }
 import ./report
+import ./testing/sizes { Dozen, Dozens, Few }
 import ./verdict
-
-type Few = Int where 1 <= it <= 4
-type Dozen = Int where 1 <= it <= 12
-type Dozens = Int where 1 <= it <= 40
 
 // A report ends with its warnings, and a comparison has to give the same ones in the same order.
 fn printed_warnings(study: Study) -> List<Text> {
