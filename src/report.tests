@@ -1,27 +1,13 @@
 // These tests work out every printed figure again, from a plain list of each photon's fate.
-import json
 import math
 import ./design { Design }
+import ./geometry { Millimeters }
 import ./photon { Fate }
+import ./detector { Nanoseconds }
+import ./testing/drafts { Draft, SensorDraft, edges_mm, lopsided, target }
 import ./testing/fates { Flash, all_fates, count_of, hits, times_at, traced }
 import ./testing/sizes { Dozens, Few }
 import ./testing/printed
-
-// Its sensors are unlike each other and off center, so that no two columns or tables agree. About a
-// quarter of its photons are detected, which is close to the target.
-const lopsided = `
-  {
-    "bar": {"length_mm": 120, "width_mm": 48, "thickness_mm": 10.5},
-    "plastic": {"absorption_length_mm": 500},
-    "finish": {"surface": "polished", "wrap": "foil"},
-    "faces": {"back": {"surface": "cast", "wrap": "bare"}},
-    "sensors": [
-      {"name": "end", "face": "left", "y_mm": [0, 30], "efficiency": 0.8},
-      {"name": "lid", "face": "top", "x_mm": [90, 120], "y_mm": [0, 24], "efficiency": 0.6}
-    ],
-    "target": {"photons_per_event": 10, "threshold_photoelectrons": 1, "detected_percent": 90}
-  }
-  `
 
 data SmallRun { photons: Dozens, along: Few, across: Few, seed: Int }
 
@@ -29,11 +15,11 @@ fn SmallRun.plan(self) -> Plan {
   Plan { photons: @photons, along: @along, across: @across, bounce_limit: 20, seed: @seed }
 }
 
-fn SmallRun.study(self) -> Study { Study.run(design.read(lopsided), @plan()) }
+fn SmallRun.study(self) -> Study { Study.run(lopsided().design(), @plan()) }
 
 fn SmallRun.lines(self, title: Str) -> List<Text> { printed.section(full(@study()), title) }
 
-fn SmallRun.flashes(self) -> List<Flash> { traced(design.read(lopsided).detector, @plan()) }
+fn SmallRun.flashes(self) -> List<Flash> { traced(lopsided().design().detector, @plan()) }
 
 fn signal(count: Int, fates: [Fate]) -> Text { (10.0 * F64(count) / F64(fates.size)).to_fixed(1) }
 
@@ -188,7 +174,9 @@ test "a report begins with the bar and the run" {
 
 test "a name can't forge a line of the output" {
   plan = Plan { photons: 1, along: 1, across: 1 }
-  study = Study.run(design.read(lopsided.replace("lid", `lid\nPASS`)), plan)
+  var draft = lopsided()
+  draft.sensors[1].name = "lid\nPASS"
+  study = Study.run(draft.design(), plan)
   output = full(study) + comparison([Candidate { name: "bar\nPASS", study }], plan)
   expect not warnings.of(study).is_empty()
   expect output.lines().count(line => line.trim().starts_with("PASS")) == Int(study.verdict.passes)
@@ -196,7 +184,7 @@ test "a name can't forge a line of the output" {
 
 test "a close pair's names have their control characters replaced, as in the other warnings" {
   plan = Plan { photons: 1, along: 1, across: 1 }
-  study = Study.run(design.read(lopsided), plan)
+  study = Study.run(lopsided().design(), plan)
   candidates = ["one\nPASS", "two\u{1b}[2J"].map(name => Candidate { name, study })
   [.., first, second, pair] = comparison(candidates, plan).lines() else panic("there are warnings")
   expect pair
@@ -209,12 +197,11 @@ data Rival { photons_per_event: Dozens, efficiency: Few, is_strict: Bool }
 type Rivals = List<Rival> where it.size <= 5
 
 fn Rival.design(self) -> Design {
-  design.read(
-    lopsided
-      .replace(`event": 10`, "event\": {@photons_per_event}")
-      .replace("0.8", "{F64(@efficiency) / 4.0}")
-      .replace(`percent": 90`, "percent\": {if @is_strict { 99.9999 } else { 1.0 }}")
-  )
+  var draft = lopsided()
+  draft.sensors[0].efficiency = F64(@efficiency) / 4.0
+  draft.target =
+    target(@photons_per_event, threshold: 1, percent: if @is_strict { 99.9999 } else { 1.0 })
+  draft.design()
 }
 
 fn fewest(study: Study) -> F64 {
@@ -265,6 +252,8 @@ data Stretch { start: Start, length: Length }
 
 fn Stretch.edges(self) -> List<Int> { [5 * @start, 5 * (@start + @length)] }
 
+fn Stretch.x_mm(self) -> List<Millimeters> { edges_mm(@edges()[0], @edges()[1]) }
+
 type Place = left | right | bottom(Stretch)
 
 // `lopsided` with timing, its two sensors moved, and a third all along it that's in no end.
@@ -291,22 +280,21 @@ fn TimedRun.sensors(self) -> List<List<Int>> {
 }
 
 fn TimedRun.design(self) -> Design {
-  names = @sensors().map(end => end.map(sensor => ["end", "lid"][sensor]))
-  fields = "\"ends\": {json.encode(names)}, \"trigger_photoelectrons\": {@trigger},"
-    + " \"resolution_ns\": {@resolution_ns}, \"jitter_ns\": 0.5"
-  place = match @end {
-    :left => `"left"`
-    :right => `"right"`
-    :bottom(stretch) => "\"bottom\", \"x_mm\": {stretch.edges()}"
+  var draft = lopsided()
+  match @end {
+    :left => {}
+    :right => draft.sensors[0].face = :right
+    :bottom(stretch) => {
+      draft.sensors[0].face = :bottom
+      draft.sensors[0].x_mm = stretch.x_mm()
+    }
   }
 
-  design.read(
-    lopsided
-      .replace("[90, 120]", "{@lid.edges()}")
-      .replace(`"left"`, place)
-      .replace("0.6}", `0.6}, {"name": "spare", "face": "back", "z_mm": [0, 1], "efficiency": 1}`)
-      .replace(`percent": 90`, "percent\": {@percent}}, \"timing\": \{{fields}")
-  )
+  draft.sensors[1].x_mm = @lid.x_mm()
+  draft.sensors.push(SensorDraft { name: "spare", face: :back, z_mm: [0, 1], efficiency: 1.0 })
+  draft.target.detected_percent = F64(@percent)
+  ends = @sensors().map(end => end.map(sensor => draft.sensors[sensor].name))
+  draft.timed(ends, @trigger, Nanoseconds(@resolution_ns), jitter_ns: 0.5).design()
 }
 
 fn TimedRun.study(self) -> Study { Study.run(@design(), @plan()) }

@@ -1,9 +1,11 @@
 // These tests draw designs and runs, and check which warnings both commands print for them.
 import ./design { Design }
-import ./geometry { Face }
+import ./detector { Nanoseconds, Plastic }
+import ./geometry { Bar, Face }
 import ./testing/printed
 import ./ranking { Candidate }
 import ./report
+import ./testing/drafts { Draft, SensorDraft, both_ends, edges_mm, end_sensors, finish, target }
 import ./testing/sizes { Dozen, Dozens, Few }
 import ./verdict
 
@@ -76,28 +78,31 @@ fn Placed.edges(self) -> (Int, Int) {
 fn Placed.middle(self) -> F64 { F64(@edges().0 + @edges().1) / 2.0 }
 
 // Each sensor has a lane of its own, so that none overlap.
-fn Placed.entry(self, lane: Int) -> Text {
-  x = if @face is :left | :right { "" } else { "\"x_mm\": [{@edges().0}, {@edges().1}]," }
-  axis = if @face is :front | :back { "z" } else { "y" }
-  "\{\"name\": \"s{lane}\", \"face\": \"{@face.name}\", {x}"
-    + " \"{axis}_mm\": [{lane}, {lane + 1}], \"efficiency\": 1}"
+fn Placed.sensor(self, lane: Int) -> SensorDraft {
+  sensor = SensorDraft { name: "s{lane}", face: @face, efficiency: 1.0 }
+  (x_mm, across) = (edges_mm(@edges().0, @edges().1), edges_mm(lane, lane + 1))
+  match @face {
+    :left | :right => SensorDraft { ..sensor, y_mm: across }
+    :front | :back => SensorDraft { ..sensor, x_mm, z_mm: across }
+    :bottom | :top => SensorDraft { ..sensor, x_mm, y_mm: across }
+  }
 }
 
 // A position is only dim if none of its photons is detected. If it's timed, it always fails.
-fn dotted_bar(placings: [Placed], is_timed: Bool) -> Text {
-  template = `
-    {
-      "bar": {"length_mm": 120, "width_mm": 6, "thickness_mm": 6},
-      "plastic": {"absorption_length_mm": 2100},
-      "finish": {"surface": "polished", "wrap": "mirror_film"},
-      "sensors": [SENSORS], TIMING
-      "target": {"photons_per_event": 1, "threshold_photoelectrons": 1, "detected_percent": 0.1}
-    }
-    `
-  timing = `"timing": {"ends": [["s0"]], "trigger_photoelectrons": 99, "resolution_ns": 1},`
-  template
-    .replace("SENSORS", List.filled_by(placings.size, at => placings[at].entry(at)).join(","))
-    .replace("TIMING", if is_timed { timing } else { "" })
+fn dotted_bar(placings: [Placed], is_timed: Bool) -> Design {
+  draft = Draft {
+    bar: Bar { length_mm: 120, width_mm: 6, thickness_mm: 6 },
+    plastic: Plastic { absorption_length_mm: 2100 },
+    finish: finish(:polished, :mirror_film),
+    sensors: List.filled_by(placings.size, at => placings[at].sensor(at)),
+    target: target(photons_per_event: 1, threshold: 1, percent: 0.1),
+  }
+
+  if is_timed {
+    draft.timed([["s0"]], trigger: 99, resolution_ns: 1).design()
+  } else {
+    draft.design()
+  }
 }
 
 const grid_warning = "The grid may miss dim spots between sensors. Raise --along to be sure."
@@ -109,7 +114,7 @@ test "a bar with no dim position is warned of any two sensors that the grid can'
   across: Few,
   photons: Dozens,
 ) {
-  study = Study.run(design.read(dotted_bar(placings, is_timed)), Plan { photons, along, across })
+  study = Study.run(dotted_bar(placings, is_timed), Plan { photons, along, across })
   is_crowded = placings.any(one => placings.any(other => {
     one.face == other.face and 0.0 < one.middle() - other.middle() < 240.0 / F64(along)
   }))
@@ -120,20 +125,16 @@ test "a bar with no dim position is warned of any two sensors that the grid can'
 
 // A short guide with a sensor all over each end. A high trigger leaves slices with no resolution.
 fn timed_guide(trigger: Int, resolution_ns: F64) -> Design {
-  template = `
-    {
-      "bar": {"length_mm": 120, "width_mm": 20, "thickness_mm": 10},
-      "plastic": {"absorption_length_mm": 200},
-      "finish": {"surface": "polished", "wrap": "bare"},
-      "sensors": [
-        {"name": "near", "face": "left", "efficiency": 1},
-        {"name": "far", "face": "right", "efficiency": 1}
-      ],
-      "target": {"photons_per_event": 7, "threshold_photoelectrons": 1, "detected_percent": 5},
-      "timing": {"ends": [["near"], ["far"]], "trigger_photoelectrons": TRIGGER, "resolution_ns": GOAL}
-    }
-    `
-  design.read(template.replace("TRIGGER", "{trigger}").replace("GOAL", resolution_ns.to_fixed(3)))
+  guide = Draft {
+    bar: Bar { length_mm: 120, width_mm: 20, thickness_mm: 10 },
+    plastic: Plastic { absorption_length_mm: 200 },
+    finish: finish(:polished, :bare),
+    sensors: end_sensors(efficiency: 1.0),
+    target: target(photons_per_event: 7, threshold: 1, percent: 5.0),
+  }
+
+  goal = Nanoseconds.from_float(resolution_ns, :half_even) else panic("a resolution is small")
+  guide.timed(both_ends, trigger, goal).design()
 }
 
 const rough_warning = "The timing figures are rough. Raise --photons to be sure."
@@ -155,16 +156,16 @@ test "timing is called rough, or else close if the worst resolution is near its 
 
   // The targets are at the figure, and just within and beyond the margin on each side of it.
   for errors in [-1.05, -0.95, 0.0, 0.95, 1.05] {
-    target = max((worst / (1.0 + errors * error)).round_to(3), 0.001)
+    goal = max((worst / (1.0 + errors * error)).round_to(3), 0.001)
     expected: List<Text> = if plan.photons * across < 30 * 7 {
       [rough_warning]
-    } else if not reached.has(none) and (worst - target).abs() < target * error {
+    } else if not reached.has(none) and (worst - goal).abs() < goal * error {
       [timing_warning]
     } else {
       []
     }
 
-    given = printed_warnings(Study.run(timed_guide(trigger, target), plan))
+    given = printed_warnings(Study.run(timed_guide(trigger, goal), plan))
     expect given.filter(line => line == rough_warning or line == timing_warning) == expected
   }
 }
@@ -181,7 +182,7 @@ data HurriedRun {
 }
 
 fn HurriedRun.study(self) -> Study {
-  Study.run(design.read(dotted_bar(@placings, @is_timed)), Plan {
+  Study.run(dotted_bar(@placings, @is_timed), Plan {
     photons: 12 * @dozens,
     along: @along,
     across: @across,
