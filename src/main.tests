@@ -1,48 +1,28 @@
 // These tests run the real main on a simulated machine.
-import json
 import server/scenarios { CommandResult, run_command, start_command, write_file }
-import ./geometry { Face }
+import ./detector { Nanoseconds, Plastic, Surface, Wrap }
+import ./geometry { Bar, Extent, Face, Millimeters }
+import ./testing/drafts {
+  Draft, RowDraft, SensorDraft, blind, both_ends, cube, end_sensors, finish, ideal, leaky, target,
+  timed_bar, two_ended, whole_cube,
+}
 import ./testing/printed { section }
 
-// A clear cube that's covered in perfect sensors, so that its report can be worked out by hand.
-fn ideal() -> Text {
-  sensor = `{"name": "FACE", "face": "FACE", "efficiency": 1, "coupling_index": 1.58}`
-  template = `
-    {
-      "bar": {"length_mm": 10, "width_mm": 10, "thickness_mm": 10},
-      "plastic": {"absorption_length_mm": 1000000000000},
-      "finish": {"surface": "polished", "wrap": "bare"},
-      "sensors": [SENSORS],
-      "target": {"photons_per_event": 3, "threshold_photoelectrons": 1, "detected_percent": 90}
-    }
-    `
-  template.replace("SENSORS", Face.all.map(face => sensor.replace("FACE", face.name)).join(","))
-}
+// Other modules' tests use these two to run the command.
+pub fn with_tool(scene: fn()) { scenarios.run(main, autostart: false, () => scene()) }
 
-// A bare, ground bar, which is only bright enough within about 200 mm of its sensor.
-const leaky = `
-  {
-    "bar": {"length_mm": 600, "width_mm": 20, "thickness_mm": 20},
-    "plastic": {"absorption_length_mm": 2000},
-    "finish": {"surface": "ground", "wrap": "bare"},
-    "faces": {"bottom": {"surface": "ground", "wrap": "black_paper"}},
-    "sensors": [{"name": "tube", "face": "left", "efficiency": 0.25}],
-    "target": {"photons_per_event": 2000, "threshold_photoelectrons": 20, "detected_percent": 99}
-  }
-  `
+pub fn write_design(name: Str, draft: Draft) { write_file(name, draft.text()) }
 
-fn with_tool(scene: fn()) {
-  scenarios.run(main, autostart: false, () => {
-    write_file("ideal", ideal())
-    write_file("blind", ideal().replace(`"efficiency": 1`, `"efficiency": 0`))
-    write_file("crowded", ideal().replace(`"face": "top"`, `"face": "left"`))
-    write_file("leaky", leaky)
-    scene()
-  })
+// Its "top" sensor is on the left face too.
+fn crowded() -> Draft {
+  var draft = ideal()
+  draft.sensors[Int(Face.top)].face = :left
+  draft
 }
 
 test "a design that detects every photon passes" with scenarios {
   with_tool(() => {
+    write_design("ideal", ideal())
     ran = run_command("report ideal --along 2 --across 2 --photons 100")
     graph = "#".repeat(30)
     expect ran.exit_code == 0 and ran.stderr == ""
@@ -60,6 +40,7 @@ test "a design that detects every photon passes" with scenarios {
 
 test "a design that collects every photon but detects none fails" with scenarios {
   with_tool(() => {
+    write_design("blind", blind())
     ran = run_command("report blind --along 1 --across 1 --photons 100")
     expect ran.exit_code == 1
     expect section(ran.stdout, "Light")[1] == "5 100.00% 0.0*"
@@ -69,6 +50,7 @@ test "a design that collects every photon but detects none fails" with scenarios
 
 test "the printed fates add up to the photons that were launched" with scenarios {
   with_tool(() => {
+    write_design("leaky", leaky())
     ran = run_command("report leaky --along 3 --across 2 --photons 333 --bounce-limit 5")
     counts =
       section(ran.stdout, "Fates").filter_map(line => line.words().list().reversed()[1].to_int())
@@ -80,6 +62,8 @@ test "the printed fates add up to the photons that were launched" with scenarios
 
 test "a design or an option that can't be used exits with 2, and prints no report" with scenarios {
   with_tool(() => {
+    write_design("ideal", ideal())
+    write_design("crowded", crowded())
     expect run_command("report crowded") == CommandResult {
       exit_code: 2,
       stderr: "scintillator: crowded: sensors \"left\" and \"top\" overlap on the left face\n",
@@ -96,6 +80,7 @@ test "a design or an option that can't be used exits with 2, and prints no repor
 
 test "an option past its limit is refused" with scenarios {
   with_tool(() => {
+    write_design("ideal", ideal())
     for option in [
       "--along 1001",
       "--across 1001",
@@ -110,7 +95,9 @@ test "an option past its limit is refused" with scenarios {
 
 test "a patch that overhangs its face is refused" with scenarios {
   with_tool(() => {
-    write_file("wide", leaky.replace(`"left",`, `"left", "y_mm": [0, 20.001],`))
+    var wide = leaky()
+    wide.sensors[0].y_mm = [0, 20.001]
+    write_design("wide", wide)
     expect run_command("report wide") == CommandResult {
       exit_code: 2,
       stderr: "scintillator: wide: sensor \"tube\" overhangs the left face,"
@@ -121,6 +108,7 @@ test "a patch that overhangs its face is refused" with scenarios {
 
 test "a report that can't be written exits with 3" with scenarios {
   with_tool(() => {
+    write_design("ideal", ideal())
     process = start_command("report ideal --photons 1")
     process.close_output()
     expect process.wait_for_exit(1m) == 3
@@ -132,6 +120,7 @@ fn times(row: Str) -> List<F64> { row.words().list()[3..].filter_map(word => wor
 
 test "in a small cube, the arrival times are those of the plastic's decay" with scenarios {
   with_tool(() => {
+    write_design("ideal", ideal())
     output = run_command("report ideal --along 1 --across 1 --photons 60000").stdout
     for face in Face.all {
       row = section(output, "Arrival times at sensor \"{face.name}\"")[1]
@@ -143,7 +132,10 @@ test "in a small cube, the arrival times are those of the plastic's decay" with 
 
 test "light from farther along the bar arrives later" with scenarios {
   with_tool(() => {
-    write_file("guide", leaky.replace("ground", "cast"))
+    var guide = leaky()
+    guide.finish.surface = :cast
+    guide.faces["bottom"] = finish(:cast, :black_paper)
+    write_design("guide", guide)
     output = run_command("report guide --along 2 --photons 2000").stdout
     [_, near, far] = section(output, "Arrival times") else panic("there are two slices")
 
@@ -154,6 +146,7 @@ test "light from farther along the bar arrives later" with scenarios {
 
 test "a sensor that sees nothing has no times" with scenarios {
   with_tool(() => {
+    write_design("blind", blind())
     output = run_command("report blind --along 1 --photons 100").stdout
     expect section(output, "Arrival times")[1] == "5 0.0 0 - - -"
   })
@@ -161,6 +154,8 @@ test "a sensor that sees nothing has no times" with scenarios {
 
 test "a bar that's bright by its sensor fails for its dim far end" with scenarios {
   with_tool(() => {
+    write_design("ideal", ideal())
+    write_design("leaky", leaky())
     ran = run_command("report leaky --along 3 --across 2 --photons 10000")
     expect ran.exit_code == 1
     expect section(ran.stdout, "Light")[1..].map(row => row.count("*")) == [0, 2, 2]
@@ -176,6 +171,8 @@ test "a bar that's bright by its sensor fails for its dim far end" with scenario
 
 test "a verdict that a longer run could change comes with a warning" with scenarios {
   with_tool(() => {
+    write_design("ideal", ideal())
+    write_design("leaky", leaky())
     few = run_command("report ideal --photons 1")
     expect section(few.stdout, "PASS")[2].ends_with("Raise --photons to be sure.")
     stopped = run_command("report leaky --along 2 --photons 2000 --bounce-limit 1")
@@ -187,11 +184,8 @@ test "a design that only fails by the worst luck of its 60 positions comes with 
     with scenarios {
   with_tool(() => {
     // Every position truly gives 100 photoelectrons, which is enough.
-    enough = ideal()
-      .replace(`"efficiency": 1`, `"efficiency": 0.1`)
-      .replace(`event": 3`, `event": 1000`)
-      .replace(`electrons": 1`, `electrons": 86`)
-    write_file("enough", enough)
+    enough = cube(target(photons_per_event: 1000, threshold: 86, percent: 90.0), efficiency: 0.1)
+    write_design("enough", enough)
     conclusion = section(run_command("report enough --photons 1000 --seed 4").stdout, "FAIL")
     expect conclusion[0].ends_with("which takes 98.1 photoelectrons on average.")
     expect conclusion[2..]
@@ -203,18 +197,17 @@ test "a design that only fails by the worst luck of its 60 positions comes with 
 
 test "a design that only fails by the bounce limit and bad luck together comes with a warning"
     with scenarios {
-  guide = `
-    {
-      "bar": {"length_mm": 100, "width_mm": 20, "thickness_mm": 10},
-      "plastic": {"absorption_length_mm": 4000},
-      "finish": {"surface": "cast", "wrap": "black_paper"},
-      "faces": {"right": {"surface": "cast", "wrap": "black_paint"}},
-      "sensors": [{"name": "tube", "face": "left", "efficiency": 1, "coupling_index": 1.58}],
-      "target": {"photons_per_event": 1000, "threshold_photoelectrons": 250, "detected_percent": 50}
-    }
-    `
+  guide = Draft {
+    bar: Bar { length_mm: 100, width_mm: 20, thickness_mm: 10 },
+    plastic: Plastic { absorption_length_mm: 4000 },
+    finish: finish(:cast, :black_paper),
+    faces: Map.of_pairs([("right", finish(:cast, :black_paint))]),
+    sensors: [SensorDraft { name: "tube", face: :left, efficiency: 1.0, coupling_index: 1.58 }],
+    target: target(photons_per_event: 1000, threshold: 250, percent: 50.0),
+  }
+
   with_tool(() => {
-    write_file("guide", guide)
+    write_design("guide", guide)
     expect run_command("report guide --along 4").exit_code == 0
     hurried = run_command("report guide --along 4 --photons 2000 --bounce-limit 15 --seed 42")
     expect section(hurried.stdout, "FAIL")[2..]
@@ -224,15 +217,14 @@ test "a design that only fails by the bounce limit and bad luck together comes w
 
 test "the bounce limit's warning goes by the position that would then be dimmest" with scenarios {
   // The position that's dimmer now has so many photons at the limit that it would be the brighter.
-  mirrored = `
-    {
-      "bar": {"length_mm": 100, "width_mm": 20, "thickness_mm": 10},
-      "plastic": {"absorption_length_mm": 4000},
-      "finish": {"surface": "cast", "wrap": "mirror_film"},
-      "sensors": [{"name": "tube", "face": "left", "efficiency": 0.5, "coupling_index": 1.58}],
-      "target": {"photons_per_event": 1000, "threshold_photoelectrons": 890, "detected_percent": 50}
-    }
-    `
+  var mirrored = Draft {
+    bar: Bar { length_mm: 100, width_mm: 20, thickness_mm: 10 },
+    plastic: Plastic { absorption_length_mm: 4000 },
+    finish: finish(:cast, :mirror_film),
+    sensors: [SensorDraft { name: "tube", face: :left, efficiency: 0.5, coupling_index: 1.58 }],
+    target: target(photons_per_event: 1000, threshold: 890, percent: 50.0),
+  }
+
   command = "compare guide.json --photons 2000 --along 2 --across 1 --bounce-limit 4"
   figures = """
     Designs tested at 2 x 1 positions with 2,000 photons each (seed 1)
@@ -243,10 +235,11 @@ test "the bounce limit's warning goes by the position that would then be dimmest
   warning = "The photons at the bounce limit could make up the shortfall. Raise --bounce-limit."
   lesser_warning = "The bounce limit may have changed these figures. Raise --bounce-limit."
   with_tool(() => {
-    write_file("guide.json", mirrored)
+    write_design("guide.json", mirrored)
     expect run_command(command)
       == CommandResult { exit_code: 1, stdout: "{figures}  guide.json: {warning}\n" }
-    write_file("guide.json", mirrored.replace("890", "950"))
+    mirrored.target.threshold_photoelectrons = 950
+    write_design("guide.json", mirrored)
     expect run_command(command)
       == CommandResult { exit_code: 1, stdout: "{figures}  guide.json: {lesser_warning}\n" }
   })
@@ -254,6 +247,9 @@ test "the bounce limit's warning goes by the position that would then be dimmest
 
 test "a comparison puts passing designs first, and then the brighter ones" with scenarios {
   with_tool(() => {
+    write_design("ideal", ideal())
+    write_design("blind", blind())
+    write_design("leaky", leaky())
     ran = run_command("compare blind leaky ideal --along 2 --across 1 --photons 5000")
     [_, first, second, third] = section(ran.stdout, "Designs") else panic("there are three rows")
     expect ran.exit_code == 1
@@ -272,9 +268,10 @@ fn ranking(designs: Str) -> List<Text> {
 test "a comparison goes by the dimmest position, and not by the mean" with scenarios {
   with_tool(() => {
     // This gives 40 photoelectrons everywhere, and `leaky` gives more on average.
-    even = ideal().replace(`event": 3`, `event": 40`).replace(`electrons": 1`, `electrons": 99`)
-    write_file("even", even)
-    write_file("leaky", leaky.replace(`event": 2000`, `event": 4000`))
+    write_design("even", cube(target(photons_per_event: 40, threshold: 99, percent: 90.0)))
+    var uneven = leaky()
+    uneven.target.photons_per_event = 4000
+    write_design("leaky", uneven)
     output = run_command("compare leaky --along 3 --across 1 --photons 2000").stdout
     [mean, dimmest] = section(output, "Designs")[1]
         .words()
@@ -288,16 +285,17 @@ test "a comparison goes by the dimmest position, and not by the mean" with scena
 
 test "a design that meets its own target comes before a brighter one that doesn't" with scenarios {
   with_tool(() => {
-    strict = ideal().replace(`event": 3`, `event": 5`).replace(`percent": 90`, `percent": 99.9`)
-    write_file("strict", strict)
-    write_file("bright", ideal().replace(`event": 3`, `event": 4`))
+    write_design("ideal", ideal())
+    write_design("strict", cube(target(photons_per_event: 5, threshold: 1, percent: 99.9)))
+    write_design("bright", cube(target(photons_per_event: 4, threshold: 1, percent: 90.0)))
     expect ranking("strict ideal bright") == ["bright PASS", "ideal PASS", "strict FAIL"]
   })
 }
 
 test "designs that tie stay in the order that they were given" with scenarios {
   with_tool(() => {
-    write_file("twin", ideal())
+    write_design("ideal", ideal())
+    write_design("twin", ideal())
     expect ranking("twin ideal") == ["twin PASS", "ideal PASS"]
     expect ranking("ideal twin") == ["ideal PASS", "twin PASS"]
   })
@@ -306,6 +304,7 @@ test "designs that tie stay in the order that they were given" with scenarios {
 test "a comparison keeps each design's warnings, and its photons at the bounce limit"
     with scenarios {
   with_tool(() => {
+    write_design("leaky", leaky())
     options = "--along 2 --photons 2000 --bounce-limit 1"
     fates = section(run_command("report leaky {options}").stdout, "Fates")
     rows = section(run_command("compare leaky {options}").stdout, "Designs")
@@ -316,6 +315,9 @@ test "a comparison keeps each design's warnings, and its photons at the bounce l
 
 test "a comparison passes if every design does, and is refused if any is" with scenarios {
   with_tool(() => {
+    write_design("ideal", ideal())
+    write_design("blind", blind())
+    write_design("crowded", crowded())
     expect run_command("compare ideal ideal --photons 1").exit_code == 0
     expect run_command("compare ideal blind ideal --photons 1").exit_code == 1
     for arguments in ["compare", "compare ideal crowded"] {
@@ -325,22 +327,20 @@ test "a comparison passes if every design does, and is refused if any is" with s
   })
 }
 
-// Writes a tiny ideal cube whose light has no delay, so that its row is known exactly.
-fn write_cube(name: Str, photons_per_event: Int, threshold: Int = 1, efficiency: Int = 1) {
-  cube = ideal()
-    .replace(`10, "width_mm": 10, "thickness_mm": 10`, `1, "width_mm": 1, "thickness_mm": 1`)
-    .replace(`"plastic": {`, `"plastic": {"decay_time_ns": 0, `)
-    .replace(`"efficiency": 1`, "\"efficiency\": {efficiency}")
-    .replace(`event": 3`, "event\": {photons_per_event}")
-    .replace(`electrons": 1`, "electrons\": {threshold}")
-    .replace(`percent": 90`, `percent": 50`)
-  write_file(name, cube)
+// A tiny cube whose light has no delay, so that its row is known exactly.
+fn tiny_cube(photons_per_event: Int, threshold: Int = 1, efficiency: F64 = 1.0) -> Draft {
+  cube(
+    target(photons_per_event, threshold, percent: 50.0),
+    efficiency,
+    side_mm: 1,
+    decay_time_ns: 0,
+  )
 }
 
 test "a gap is too close up to the limit, which is wider among more positions" with scenarios {
   with_tool(() => {
-    write_cube("dim.json", 100)
-    write_cube("bright.json", 200)
+    write_design("dim.json", tiny_cube(100))
+    write_design("bright.json", tiny_cube(200))
     expect run_command("compare dim.json bright.json --photons 16 --along 1 --across 1")
       == CommandResult {
         exit_code: 0,
@@ -384,10 +384,10 @@ test "a gap is too close up to the limit, which is wider among more positions" w
 test "close neighbors with the same verdict are named in order, after the other warnings"
     with scenarios {
   with_tool(() => {
-    write_cube("hard.json", 105, threshold: 1000)
-    write_cube("edge.json", 100, threshold: 100)
-    write_cube("good.json", 110)
-    write_cube("best.json", 120)
+    write_design("hard.json", tiny_cube(105, threshold: 1000))
+    write_design("edge.json", tiny_cube(100, threshold: 100))
+    write_design("good.json", tiny_cube(110))
+    write_design("best.json", tiny_cube(120))
     expect run_command(
       "compare hard.json edge.json good.json best.json --photons 100 --along 1 --across 1"
     )
@@ -411,9 +411,9 @@ test "close neighbors with the same verdict are named in order, after the other 
 
 test "designs that detect nothing are too close to rank" with scenarios {
   with_tool(() => {
-    write_cube("dead.json", 100, threshold: 10, efficiency: 0)
-    write_cube("weak.json", 100, threshold: 1000)
-    write_cube("blind.json", 200, threshold: 10, efficiency: 0)
+    write_design("dead.json", tiny_cube(100, threshold: 10, efficiency: 0.0))
+    write_design("weak.json", tiny_cube(100, threshold: 1000))
+    write_design("blind.json", tiny_cube(200, threshold: 10, efficiency: 0.0))
     expect run_command("compare dead.json weak.json blind.json --photons 1000 --along 2 --across 1")
       == CommandResult {
         exit_code: 1,
@@ -430,39 +430,11 @@ test "designs that detect nothing are too close to rank" with scenarios {
   })
 }
 
-const untimed_bar = `
-  {
-    "bar": {"length_mm": 600, "width_mm": 20, "thickness_mm": 10},
-    "plastic": {"absorption_length_mm": 2100},
-    "finish": {"surface": "polished", "wrap": "foil"},
-    "sensors": [
-      {"name": "near", "face": "left", "efficiency": 0.4},
-      {"name": "far", "face": "right", "efficiency": 0.4}
-    ],
-    "target": {"photons_per_event": 500, "threshold_photoelectrons": 10, "detected_percent": 99}
-  }
-  `
-
-fn timed(
-  source: Str,
-  trigger: Int,
-  resolution: F64,
-  jitter: F64? = none,
-  ends: List<List<Text>> = [["near"], ["far"]],
-) -> Text {
-  var fields = "\"ends\": {json.encode(ends)}, \"trigger_photoelectrons\": {trigger}"
-  fields += ", \"resolution_ns\": {resolution}"
-  if jitter is some(given) { fields += ", \"jitter_ns\": {given}" }
-  source.replace(`"target"`, `"timing": {` + fields + `}, "target"`)
-}
-
-fn timed_bar() -> Text {
-  timed(untimed_bar, trigger: 3, resolution: 0.25, jitter: 0.05)
-}
-
 test "a sensor that's wired to both ends is refused by name" with scenarios {
   with_tool(() => {
-    write_file("twice.json", timed_bar().replace(`["far"]`, `["far", "near"]`))
+    twice = two_ended()
+      .timed([["near"], ["far", "near"]], trigger: 3, resolution_ns: 0.25, jitter_ns: 0.05)
+    write_design("twice.json", twice)
     expect run_command("report twice.json --photons 500 --along 1 --across 1") == CommandResult {
       exit_code: 2,
       stderr: "scintillator: twice.json: timing.ends: sensor \"near\" is listed twice\n",
@@ -474,8 +446,8 @@ test "a timed design with too few photons is refused, with the least that would 
   command = each("report bar.json", "compare untimed.json bar.json")
   across = each(3, 2)
   with_tool(() => {
-    write_file("untimed.json", untimed_bar)
-    write_file("bar.json", timed_bar())
+    write_design("untimed.json", two_ended())
+    write_design("bar.json", timed_bar())
     grid = "--along 2 --across {across}"
     expect run_command("{command} --photons {each(166, 499)} {grid}") == CommandResult {
       exit_code: 2,
@@ -489,7 +461,7 @@ test "a timed design with too few photons is refused, with the least that would 
 
 test "a timed design's report has a table of event timing, and the timing target" with scenarios {
   with_tool(() => {
-    write_file("bar.json", timed_bar())
+    write_design("bar.json", timed_bar())
     expect run_command("report bar.json --photons 7500 --along 3 --across 2") == CommandResult {
       exit_code: 0,
       stdout: """
@@ -543,8 +515,8 @@ test "a timed design's report has a table of event timing, and the timing target
 
 test "a design with enough light fails for one slice's resolution" with scenarios {
   with_tool(() => {
-    ground = untimed_bar.replace("polished", "ground").replace("foil", "ptfe")
-    write_file("ground.json", timed(ground, trigger: 2, resolution: 0.6))
+    ground = two_ended(:ground, :ptfe)
+    write_design("ground.json", ground.timed(both_ends, trigger: 2, resolution_ns: 0.6))
     expect run_command("report ground.json --photons 3000 --along 5 --across 1") == CommandResult {
       exit_code: 1,
       stdout: """
@@ -605,16 +577,25 @@ test "a design with enough light fails for one slice's resolution" with scenario
   })
 }
 
+fn painted_bar(length_mm: Extent) -> Draft {
+  var draft = two_ended(wrap: :white_paint)
+  draft.bar.length_mm = length_mm
+  draft.target.threshold_photoelectrons = 3
+  draft
+}
+
 test "a lone end pools its sensors, and fails where it misses too many events" with scenarios {
-  halves =
-    `"a", "face": "left", "y_mm": [0, 10], "efficiency": 0.4}, {"name": "b", "y_mm": [10, 20]`
-  painted = untimed_bar
-    .replace("600", "240")
-    .replace("foil", "white_paint")
-    .replace(`"near"`, halves)
-    .replace(`electrons": 10`, `electrons": 3`)
+  painted = Draft {
+    ..painted_bar(length_mm: 240),
+    sensors: [
+      SensorDraft { name: "a", face: :left, y_mm: [0, 10], efficiency: 0.4 },
+      SensorDraft { name: "b", face: :left, y_mm: [10, 20], efficiency: 0.4 },
+      SensorDraft { name: "far", face: :right, efficiency: 0.4 },
+    ],
+  }
+
   with_tool(() => {
-    write_file("painted.json", timed(painted, trigger: 2, resolution: 2.0, ends: [["b", "a"]]))
+    write_design("painted.json", painted.timed([["b", "a"]], trigger: 2, resolution_ns: 2))
     expect run_command("report painted.json --photons 4000 --along 4 --across 1") == CommandResult {
       exit_code: 1,
       stdout: """
@@ -679,13 +660,9 @@ test "a lone end pools its sensors, and fails where it misses too many events" w
 }
 
 test "slices with too few photons have no figures, and are left out of the slope" with scenarios {
-  painted = untimed_bar
-    .replace("600", "300")
-    .replace("foil", "white_paint")
-    .replace(`electrons": 10`, `electrons": 3`)
-  reversed = timed(painted, trigger: 1, resolution: 2.0, ends: [["far"], ["near"]])
+  reversed = painted_bar(length_mm: 300).timed([["far"], ["near"]], trigger: 1, resolution_ns: 2)
   with_tool(() => {
-    write_file("reversed.json", reversed)
+    write_design("reversed.json", reversed)
     expect run_command("report reversed.json --photons 500 --along 6 --across 1") == CommandResult {
       exit_code: 1,
       stdout: """
@@ -752,27 +729,19 @@ test "slices with too few photons have no figures, and are left out of the slope
   })
 }
 
-// Writes a speck whose light all arrives at once at its one end, so its resolution is its jitter.
-fn write_speck(name: Str, photons_per_event: Int, trigger: Int, resolution: F64) {
-  speck = ideal()
-    .replace(
-      `10, "width_mm": 10, "thickness_mm": 10`,
-      `0.01, "width_mm": 0.01, "thickness_mm": 0.01`,
-    )
-    .replace(`"plastic": {`, `"plastic": {"decay_time_ns": 0, `)
-    .replace(`event": 3`, "event\": {photons_per_event}")
-    .replace(`percent": 90`, `percent": 87.534`)
-  every_sensor: List<Text> = Face.all.map(face => "{face.name}")
-  write_file(name, timed(speck, trigger, resolution, jitter: 0.1, ends: [every_sensor]))
+// Its light all arrives at once at its one end, so its resolution is its jitter.
+fn speck(photons_per_event: Int, trigger: Int, resolution_ns: Nanoseconds) -> Draft {
+  cube(target(photons_per_event, threshold: 1, percent: 87.534), side_mm: 0.01, decay_time_ns: 0)
+    .timed(whole_cube, trigger, resolution_ns, jitter_ns: 0.1)
 }
 
 test "a comparison ranks by the verdict with timing, and shows each design's timing"
     with scenarios {
   with_tool(() => {
-    write_speck("never.json", 5, trigger: 12, resolution: 0.2)
-    write_speck("seldom.json", 5, trigger: 11, resolution: 0.2)
-    write_speck("jittery.json", 20, trigger: 3, resolution: 0.099)
-    write_speck("enough.json", 5, trigger: 3, resolution: 0.2)
+    write_design("never.json", speck(5, trigger: 12, resolution_ns: 0.2))
+    write_design("seldom.json", speck(5, trigger: 11, resolution_ns: 0.2))
+    write_design("jittery.json", speck(20, trigger: 3, resolution_ns: 0.099))
+    write_design("enough.json", speck(5, trigger: 3, resolution_ns: 0.2))
     expect run_command(
       "compare never.json seldom.json jittery.json enough.json --photons 599 --along 1 --across 1"
     )
@@ -796,10 +765,10 @@ test "a comparison ranks by the verdict with timing, and shows each design's tim
 test "among timed designs, an untimed one has dashes, and each design has its own warnings"
     with scenarios {
   with_tool(() => {
-    mirrored = untimed_bar.replace("foil", "mirror_film")
-    write_file("strict.json", timed(mirrored, trigger: 3, resolution: 0.1))
-    write_file("untimed.json", untimed_bar.replace("foil", "black_paper"))
-    write_file("bar.json", timed_bar())
+    mirrored = two_ended(wrap: :mirror_film)
+    write_design("strict.json", mirrored.timed(both_ends, trigger: 3, resolution_ns: 0.1))
+    write_design("untimed.json", two_ended(wrap: :black_paper))
+    write_design("bar.json", timed_bar())
     expect run_command(
       "compare strict.json untimed.json bar.json --photons 2000 --along 3 --across 1 --bounce-limit 60"
     )
@@ -826,7 +795,7 @@ test "among timed designs, an untimed one has dashes, and each design has its ow
 test "a resolution that only just misses its target isn't rounded down to it" with scenarios {
   with_tool(() => {
     // Its photons' paths differ by about a micrometer, which adds a trace to the jitter.
-    write_speck("speck", 5, trigger: 3, resolution: 0.1)
+    write_design("speck", speck(5, trigger: 3, resolution_ns: 0.1))
     options = "--photons 600 --along 1 --across 1"
     expect section(run_command("report speck {options}").stdout, "Event timing")[1]
       == "0.005 87.535% 0.000 0.1000000002 - - *"
@@ -835,32 +804,39 @@ test "a resolution that only just misses its target isn't rounded down to it" wi
   })
 }
 
-// A short bar in foil, with these entries for its sensors.
-fn short_bar(entries: [Text]) -> Text {
-  template = `
-    {
-      "bar": {"length_mm": 400, "width_mm": 60, "thickness_mm": 10},
-      "plastic": {"absorption_length_mm": 2100},
-      "finish": {"surface": "polished", "wrap": "foil"},
-      "sensors": [SENSORS],
-      "target": {"photons_per_event": 1000, "threshold_photoelectrons": 20, "detected_percent": 99}
-    }
-    `
-  template.replace("SENSORS", entries.join(","))
+fn short_bar(sensors: [SensorDraft]) -> Draft {
+  Draft {
+    bar: Bar { length_mm: 400, width_mm: 60, thickness_mm: 10 },
+    plastic: Plastic { absorption_length_mm: 2100 },
+    finish: finish(:polished, :foil),
+    sensors,
+    target: target(photons_per_event: 1000, threshold: 20, percent: 99.0),
+  }
 }
 
-fn row_entry(name: Str, face: Str, edges: Str, count: Int, along: Str, pitch: F64) -> Text {
-  row = "\{\"count\": {count}, \"along\": \"{along}\", \"pitch_mm\": {pitch}}"
-  "\{\"name\": \"{name}\", \"face\": \"{face}\", {edges}, \"efficiency\": 0.4, \"row\": {row}}"
-}
-
-fn row_of_six(name: Str, face: Str) -> Text {
-  row_entry(name, face, `"y_mm": [3, 9], "z_mm": [2, 8]`, 6, "y", 9.6)
+// A row of 6 mm squares across an end of the bar, whose first begins at `from_y_mm`.
+fn squares(
+  name: Str,
+  face: Face,
+  from_y_mm: Millimeters,
+  count: Int,
+  pitch_mm: Millimeters,
+) -> SensorDraft {
+  SensorDraft {
+    name,
+    face,
+    y_mm: [from_y_mm, from_y_mm + 6],
+    z_mm: [2, 8],
+    efficiency: 0.4,
+    row: RowDraft { count, along: "y", pitch_mm },
+  }
 }
 
 test "each of a row's sensors gets its own arrival table" with scenarios {
   with_tool(() => {
-    write_file("six.json", short_bar([row_of_six("near", "left")]))
+    write_design("six.json", short_bar([
+      squares("near", :left, from_y_mm: 3, count: 6, pitch_mm: 9.6),
+    ]))
     expect run_command("report six.json --photons 4000 --along 2 --across 1") == CommandResult {
       exit_code: 0,
       stdout: """
@@ -923,23 +899,28 @@ test "each of a row's sensors gets its own arrival table" with scenarios {
 }
 
 test "a row that can't be used is refused, with the field or the name that's wrong" with scenarios {
-  cases: List<(List<Text>, Str)> = [
+  out_of_plane = RowDraft { count: 2, along: "x", pitch_mm: 20 }
+  too_long = RowDraft { count: 101, along: "x", pitch_mm: 3 }
+  cases: List<(List<SensorDraft>, Str)> = [
     (
-      [row_entry("near", "left", `"y_mm": [3, 9]`, 2, "x", 20.0)],
+      [SensorDraft { name: "near", face: :left, y_mm: [3, 9], efficiency: 0.4, row: out_of_plane }],
       `sensor "near": row.along must be y or z on the left face`,
     ),
     (
-      [row_entry("side", "top", `"x_mm": [0, 2]`, 101, "x", 3.0)],
+      [SensorDraft { name: "side", face: :top, x_mm: [0, 2], efficiency: 0.4, row: too_long }],
       "sensors[0].row.count: must be 1 to 100",
     ),
     (
-      [row_of_six("strip", "left"), `{"name": "strip", "face": "right", "efficiency": 0.4}`],
+      [
+        squares("strip", :left, from_y_mm: 3, count: 6, pitch_mm: 9.6),
+        SensorDraft { name: "strip", face: :right, efficiency: 0.4 },
+      ],
       `row "strip" has the same name as another row or a sensor`,
     ),
   ]
   with_tool(() => {
     for (entries, reason) in cases {
-      write_file("d.json", short_bar(entries))
+      write_design("d.json", short_bar(entries))
       expect run_command("report d.json --photons 1000 --along 1 --across 1")
         == CommandResult { exit_code: 2, stderr: "scintillator: d.json: {reason}\n" }
     }
@@ -949,11 +930,11 @@ test "a row that can't be used is refused, with the field or the name that's wro
 test "a row's name in an end leaves out a sensor that's only named like its own" with scenarios {
   with_tool(() => {
     bar = short_bar([
-      row_entry("near", "left", `"y_mm": [12, 18], "z_mm": [2, 8]`, 2, "y", 30.0),
-      `{"name": "near.spare", "face": "top", "x_mm": [190, 210], "efficiency": 0.4}`,
-      row_entry("far", "right", `"y_mm": [7, 13], "z_mm": [2, 8]`, 3, "y", 20.0),
+      squares("near", :left, from_y_mm: 12, count: 2, pitch_mm: 30),
+      SensorDraft { name: "near.spare", face: :top, x_mm: [190, 210], efficiency: 0.4 },
+      squares("far", :right, from_y_mm: 7, count: 3, pitch_mm: 20),
     ])
-    write_file("ends.json", timed(bar, trigger: 2, resolution: 0.6))
+    write_design("ends.json", bar.timed(both_ends, trigger: 2, resolution_ns: 0.6))
     expect run_command("report ends.json --photons 30000 --along 2 --across 1") == CommandResult {
       exit_code: 0,
       stdout: """
@@ -1023,12 +1004,22 @@ test "a row's name in an end leaves out a sensor that's only named like its own"
 
 test "a row's sensors can go to different ends, and a row of one is still numbered" with scenarios {
   with_tool(() => {
-    side = row_entry("side", "top", `"x_mm": [56.667, 76.667]`, 3, "x", 133.333)
-      .replace("0.4", `0.25, "coupling_index": 1`)
-    bar = short_bar([side, row_entry("tip", "left", `"z_mm": [1, 4]`, 1, "z", 5.0)])
-      .replace(`"polished", "wrap": "foil"`, `"ground", "wrap": "ptfe"`)
-    ends: List<List<Text>> = [["side.1", "tip"], ["side.3"]]
-    write_file("side.json", timed(bar, trigger: 1, resolution: 2.0, ends: ends))
+    side = SensorDraft {
+      name: "side",
+      face: :top,
+      x_mm: [56.667, 76.667],
+      efficiency: 0.25,
+      coupling_index: 1.0,
+      row: RowDraft { count: 3, along: "x", pitch_mm: 133.333 },
+    }
+
+    one = RowDraft { count: 1, along: "z", pitch_mm: 5 }
+    tip = SensorDraft { name: "tip", face: :left, z_mm: [1, 4], efficiency: 0.4, row: one }
+    bar = Draft { ..short_bar([side, tip]), finish: finish(:ground, :ptfe) }
+    write_design(
+      "side.json",
+      bar.timed([["side.1", "tip"], ["side.3"]], trigger: 1, resolution_ns: 2),
+    )
     expect run_command("report side.json --photons 3000 --along 3 --across 1") == CommandResult {
       exit_code: 0,
       stdout: """
@@ -1096,16 +1087,17 @@ test "a row's sensors can go to different ends, and a row of one is still number
 
 test "a comparison ranks designs with a row at each end" with scenarios {
   with_tool(() => {
-    for (file, edges, count, along, pitch) in [
-      ("two.json", `"y_mm": [12, 18], "z_mm": [2, 8]`, 2, "y", 30.0),
-      ("six.json", `"y_mm": [3, 9], "z_mm": [2, 8]`, 6, "y", 9.6),
-      ("layers.json", `"z_mm": [1.1, 4.5]`, 2, "z", 4.4),
+    layers = RowDraft { count: 2, along: "z", pitch_mm: 4.4 }
+    for (file, near) in [
+      ("two.json", squares("near", :left, from_y_mm: 12, count: 2, pitch_mm: 30)),
+      ("six.json", squares("near", :left, from_y_mm: 3, count: 6, pitch_mm: 9.6)),
+      (
+        "layers.json",
+        SensorDraft { name: "near", face: :left, z_mm: [1.1, 4.5], efficiency: 0.4, row: layers },
+      ),
     ] {
-      bar = short_bar([
-        row_entry("near", "left", edges, count, along, pitch),
-        row_entry("far", "right", edges, count, along, pitch),
-      ])
-      write_file(file, timed(bar, trigger: 2, resolution: 0.5))
+      bar = short_bar([near, SensorDraft { ..near, name: "far", face: :right }])
+      write_design(file, bar.timed(both_ends, trigger: 2, resolution_ns: 0.5))
     }
 
     expect run_command("compare two.json six.json layers.json --photons 15000 --along 3 --across 2")

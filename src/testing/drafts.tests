@@ -97,6 +97,41 @@ pub fn cube(
 // All of a cube's sensors, wired as one end.
 pub const whole_cube: List<List<Text>> = [["left", "right", "front", "back", "bottom", "top"]]
 
+// It gives 3 photoelectrons everywhere, and so detects 95.02% of events.
+pub fn ideal() -> Draft {
+  cube(target(photons_per_event: 3, threshold: 1, percent: 90.0))
+}
+
+pub fn blind() -> Draft { cube(ideal().target, efficiency: 0.0) }
+
+// A bare, ground bar, which is only bright enough within about 200 mm of its sensor.
+pub fn leaky() -> Draft {
+  Draft {
+    bar: Bar { length_mm: 600, width_mm: 20, thickness_mm: 20 },
+    plastic: Plastic { absorption_length_mm: 2000 },
+    finish: finish(:ground, :bare),
+    faces: Map.of_pairs([("bottom", finish(:ground, :black_paper))]),
+    sensors: [SensorDraft { name: "tube", face: :left, efficiency: 0.25 }],
+    target: target(photons_per_event: 2000, threshold: 20, percent: 99.0),
+  }
+}
+
+// In foil, it has ample light.
+pub fn two_ended(surface: Surface = :polished, wrap: Wrap = :foil) -> Draft {
+  Draft {
+    bar: Bar { length_mm: 600, width_mm: 20, thickness_mm: 10 },
+    plastic: Plastic { absorption_length_mm: 2100 },
+    finish: finish(surface, wrap),
+    sensors: end_sensors(efficiency: 0.4),
+    target: target(photons_per_event: 500, threshold: 10, percent: 99.0),
+  }
+}
+
+// It meets its timing target too.
+pub fn timed_bar() -> Draft {
+  two_ended().timed(both_ends, trigger: 3, resolution_ns: 0.25, jitter_ns: 0.05)
+}
+
 // Its sensors are unlike each other and off center, so that no two columns or tables agree. About a
 // quarter of its photons are detected, which is close to the target.
 pub fn lopsided() -> Draft {
