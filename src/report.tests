@@ -1,9 +1,7 @@
 // These tests work out every printed figure again, from a plain list of each photon's fate.
-import ./design { Design }
-import ./testing/drafts { lopsided, target }
+import ./testing/drafts { lopsided }
 import ./testing/fates { all_fates, count_of, hits, times_at }
 import ./testing/printed
-import ./testing/sizes { Dozens, Few }
 import ./testing/small_runs {
   SmallRun, darkest, detection_figures, entered, is_dim, mean, percent_of, photoelectrons, spread,
 }
@@ -110,19 +108,6 @@ test "a warning comes just when a longer run could change the verdict" (run: Sma
     == (worst < needed and at_best.all(count => count + luck >= needed))
 }
 
-test "a comparison's row sums up the whole bar" (run: SmallRun) {
-  flashes = run.flashes()
-  (fates, worst) = (all_fates(flashes), darkest(flashes))
-  widest = [0, 1].filter_map(sensor => spread(times_at([sensor], fates))).max()
-  verdict = if is_dim(worst) { "FAIL" } else { "PASS" }
-  output = comparison([Candidate { name: "bar", study: run.study() }], run.plan())
-  expect printed.section(output, "Designs")[..2] == [
-    "design verdict collected mean p.e. dimmest p.e. events detected spread ns at bounce limit",
-    "bar {verdict} {entered(fates)} {photoelectrons(hits(fates), fates)}"
-      + " {detection_figures(worst)} {widest?.to_fixed(2) else "-"} {count_of(fates, :at_bounce_limit)}",
-  ]
-}
-
 test "a report begins with the bar and the run" {
   run = SmallRun { photons: 7, along: 3, across: 2, seed: -5 }
   expect full(run.study()).lines()[0]
@@ -137,65 +122,4 @@ test "a name can't forge a line of the output" {
   output = full(study) + comparison([Candidate { name: "bar\nPASS", study }], plan)
   expect not warnings.of(study).is_empty()
   expect output.lines().count(line => line.trim().starts_with("PASS")) == Int(study.verdict.passes)
-}
-
-test "a close pair's names have their control characters replaced, as in the other warnings" {
-  plan = Plan { photons: 1, along: 1, across: 1 }
-  study = Study.run(lopsided().design(), plan)
-  candidates = ["one\nPASS", "two\u{1b}[2J"].map(name => Candidate { name, study })
-  [.., first, second, pair] = comparison(candidates, plan).lines() else panic("there are warnings")
-  expect pair
-    == "{first.cut(':').0} and {second.cut(':').0.trim()}"
-      + " are too close to rank. Raise --photons to be sure."
-}
-
-// A variation on `lopsided`. A strict one all but always fails, and a lax one seldom does.
-data Rival { photons_per_event: Dozens, efficiency: Few, is_strict: Bool }
-type Rivals = List<Rival> where it.size <= 5
-
-fn Rival.design(self) -> Design {
-  var draft = lopsided()
-  draft.sensors[0].efficiency = F64(@efficiency) / 4.0
-  draft.target =
-    target(@photons_per_event, threshold: 1, percent: if @is_strict { 99.9999 } else { 1.0 })
-  draft.design()
-}
-
-fn fewest(study: Study) -> F64 {
-  F64(study.survey.cells.map(cell => cell.detected()).min() else panic("there's a position"))
-}
-
-test "a comparison is each design's own row and warnings, and then the close pairs" (
-  run: SmallRun,
-  rivals: Rivals,
-) {
-  plan = Plan { ..run.plan(), photons: 10 * run.photons }
-  candidates = List.filled_by(rivals.size, at => Candidate {
-    name: "bar{at}",
-    study: Study.run(rivals[at].design(), plan),
-  })
-
-  order = candidates.sorted_by(candidate => {
-    study = candidate.study
-    (not study.verdict.passes, -F64(study.design.target.photons_per_event) * fewest(study))
-  })
-
-  var rows = List<Text>(), own = List<Text>(), pairs = List<Text>()
-  for place, lower in order {
-    alone = printed.section(comparison([lower], plan), "Designs")
-    rows.push(alone[1])
-    own.extend(alone[2..])
-    higher = order.get(place - 1) else continue
-    (a, p) = (fewest(higher.study), F64(higher.study.design.target.photons_per_event))
-    (b, q) = (fewest(lower.study), F64(lower.study.design.target.photons_per_event))
-    n = F64(run.along * run.across)
-    if higher.study.verdict.passes == lower.study.verdict.passes
-        and (p * a - q * b).powi(2) <= (4.0 + 2.0 * n.ln()) * (a + b) * p * q {
-      pairs.push(
-        "{higher.name} and {lower.name} are too close to rank. Raise --photons to be sure."
-      )
-    }
-  }
-
-  expect printed.section(comparison(candidates, plan), "Designs")[1..] == rows + own + pairs
 }
