@@ -13,6 +13,7 @@ import ./testing/sizes { Dozens, Few }
 import ./testing/small_runs {
   SmallRun, darkest, detection_figures, entered, is_dim, photoelectrons, spread,
 }
+import ./testing/words { shortfall_warning, too_close }
 
 test "a comparison's row sums up the whole bar" (run: SmallRun) {
   flashes = run.flashes()
@@ -33,9 +34,7 @@ test "a close pair's names have their control characters replaced, as in the oth
   candidates = ["one\nPASS", "two\u{1b}[2J"].map(name => Candidate { name, study })
   [.., first, second, pair] =
     report.comparison(candidates, plan).lines() else panic("there are warnings")
-  expect pair
-    == "{first.cut(':').0} and {second.cut(':').0.trim()}"
-      + " are too close to rank. Raise --photons to be sure."
+  expect pair == too_close(first.cut(':').0, second.cut(':').0.trim())
 }
 
 // A variation on `lopsided`. A strict one all but always fails, and a lax one seldom does.
@@ -80,9 +79,7 @@ test "a comparison is each design's own row and warnings, and then the close pai
     n = F64(run.along * run.across)
     if higher.study.verdict.passes == lower.study.verdict.passes
         and (p * a - q * b).powi(2) <= (4.0 + 2.0 * n.ln()) * (a + b) * p * q {
-      pairs.push(
-        "{higher.name} and {lower.name} are too close to rank. Raise --photons to be sure."
-      )
+      pairs.push(too_close(higher.name, lower.name))
     }
   }
 
@@ -97,6 +94,6 @@ test "a comparison keeps each design's warnings, and its photons at the bounce l
     fates = printed.section(run_command("report leaky {options}").stdout, "Fates")
     rows = printed.section(run_command("compare leaky {options}").stdout, "Designs")
     expect rows[1].words().last() == fates[5].words().get(6)
-    expect rows[2].starts_with("leaky: The photons at the bounce limit")
+    expect rows[2] == "leaky: {shortfall_warning}"
   })
 }

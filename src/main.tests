@@ -1,10 +1,7 @@
 // These tests run the real main on a simulated machine.
 import server/scenarios { CommandResult, run_command, start_command, write_file }
-import ./detector { Plastic }
-import ./geometry { Bar, Face }
-import ./testing/drafts {
-  Draft, SensorDraft, blind, cube, finish, ideal, leaky, target, timed_bar, two_ended,
-}
+import ./geometry { Face }
+import ./testing/drafts { Draft, blind, finish, ideal, leaky, timed_bar, two_ended }
 import ./testing/printed { section }
 
 // Other modules' tests use these two to run the command.
@@ -165,82 +162,6 @@ test "a bar that's bright by its sensor fails for its dim far end" with scenario
     [signal, percent] = region.words().list()[6..] else panic("a region has two figures")
     expect dimmest.ends_with("gives {signal} and detects {percent}.")
     expect section(run_command("report ideal --photons 1").stdout, "Dim regions") == ["none"]
-  })
-}
-
-test "a verdict that a longer run could change comes with a warning" with scenarios {
-  with_tool(() => {
-    write_design("ideal", ideal())
-    write_design("leaky", leaky())
-    few = run_command("report ideal --photons 1")
-    expect section(few.stdout, "PASS")[2].ends_with("Raise --photons to be sure.")
-    stopped = run_command("report leaky --along 2 --photons 2000 --bounce-limit 1")
-    expect section(stopped.stdout, "FAIL")[2].ends_with("Raise --bounce-limit.")
-  })
-}
-
-test "a design that only fails by the worst luck of its 60 positions comes with a warning"
-    with scenarios {
-  with_tool(() => {
-    // Every position truly gives 100 photoelectrons, which is enough.
-    enough = cube(target(photons_per_event: 1000, threshold: 86, percent: 90.0), efficiency: 0.1)
-    write_design("enough", enough)
-    conclusion = section(run_command("report enough --photons 1000 --seed 4").stdout, "FAIL")
-    expect conclusion[0].ends_with("which takes 98.1 photoelectrons on average.")
-    expect conclusion[2..]
-      == ["This is within sampling error of the target. Raise --photons to be sure."]
-    expect run_command("compare enough --photons 1000 --seed 4").stdout
-      .ends_with("enough: {conclusion[2]}\n")
-  })
-}
-
-test "a design that only fails by the bounce limit and bad luck together comes with a warning"
-    with scenarios {
-  guide = Draft {
-    bar: Bar { length_mm: 100, width_mm: 20, thickness_mm: 10 },
-    plastic: Plastic { absorption_length_mm: 4000 },
-    finish: finish(:cast, :black_paper),
-    faces: Map.of_pairs([("right", finish(:cast, :black_paint))]),
-    sensors: [SensorDraft { name: "tube", face: :left, efficiency: 1.0, coupling_index: 1.58 }],
-    target: target(photons_per_event: 1000, threshold: 250, percent: 50.0),
-  }
-
-  with_tool(() => {
-    write_design("guide", guide)
-    expect run_command("report guide --along 4").exit_code == 0
-    hurried = run_command("report guide --along 4 --photons 2000 --bounce-limit 15 --seed 42")
-    expect section(hurried.stdout, "FAIL")[2..]
-      == ["The photons at the bounce limit could make up the shortfall. Raise --bounce-limit."]
-  })
-}
-
-test "the bounce limit's warning goes by the position that would then be dimmest" with scenarios {
-  // The position that's dimmer now has so many photons at the limit that it would be the brighter.
-  var mirrored = Draft {
-    bar: Bar { length_mm: 100, width_mm: 20, thickness_mm: 10 },
-    plastic: Plastic { absorption_length_mm: 4000 },
-    finish: finish(:cast, :mirror_film),
-    sensors: [SensorDraft { name: "tube", face: :left, efficiency: 0.5, coupling_index: 1.58 }],
-    target: target(photons_per_event: 1000, threshold: 890, percent: 50.0),
-  }
-
-  command = "compare guide.json --photons 2000 --along 2 --across 1 --bounce-limit 4"
-  figures = """
-    Designs tested at 2 x 1 positions with 2,000 photons each (seed 1)
-      design      verdict  collected  mean p.e.  dimmest p.e.  events detected  spread ns  at bounce limit
-      guide.json  FAIL        12.97%       63.3          32.0            0.00%       2.02             3378
-
-    """
-  warning = "The photons at the bounce limit could make up the shortfall. Raise --bounce-limit."
-  lesser_warning = "The bounce limit may have changed these figures. Raise --bounce-limit."
-  with_tool(() => {
-    write_design("guide.json", mirrored)
-    expect run_command(command)
-      == CommandResult { exit_code: 1, stdout: "{figures}  guide.json: {warning}\n" }
-    mirrored.target.threshold_photoelectrons = 950
-    write_design("guide.json", mirrored)
-    expect run_command(command)
-      == CommandResult { exit_code: 1, stdout: "{figures}  guide.json: {lesser_warning}\n" }
   })
 }
 

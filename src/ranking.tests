@@ -3,6 +3,7 @@ import server/scenarios { CommandResult, run_command }
 import ./main { with_tool, write_design }
 import ./testing/drafts { Draft, blind, cube, ideal, leaky, target }
 import ./testing/printed { section }
+import ./testing/words { luck_warning, too_close }
 
 test "a comparison puts passing designs first, and then the brighter ones" with scenarios {
   with_tool(() => {
@@ -83,7 +84,7 @@ test "a gap is too close up to the limit, which is wider among more positions" w
             design       verdict  collected  mean p.e.  dimmest p.e.  events detected  spread ns  at bounce limit
             bright.json  PASS       100.00%      200.0         200.0          100.00%       0.00                0
             dim.json     PASS       100.00%      100.0         100.0          100.00%       0.00                0
-            bright.json and dim.json are too close to rank. Raise --photons to be sure.
+            {too_close("bright.json", "dim.json")}
 
           """,
       }
@@ -108,7 +109,7 @@ test "a gap is too close up to the limit, which is wider among more positions" w
             design       verdict  collected  mean p.e.  dimmest p.e.  events detected  spread ns  at bounce limit
             bright.json  PASS       100.00%      200.0         200.0          100.00%       0.00                0
             dim.json     PASS       100.00%      100.0         100.0          100.00%       0.00                0
-            bright.json and dim.json are too close to rank. Raise --photons to be sure.
+            {too_close("bright.json", "dim.json")}
 
           """,
       }
@@ -134,9 +135,9 @@ test "close neighbors with the same verdict are named in order, after the other 
             good.json  PASS       100.00%      110.0         110.0          100.00%       0.00                0
             edge.json  PASS       100.00%      100.0         100.0           51.33%       0.00                0
             hard.json  FAIL       100.00%      105.0         105.0            0.00%       0.00                0
-            edge.json: This is within sampling error of the target. Raise --photons to be sure.
-            best.json and good.json are too close to rank. Raise --photons to be sure.
-            good.json and edge.json are too close to rank. Raise --photons to be sure.
+            edge.json: {luck_warning}
+            {too_close("best.json", "good.json")}
+            {too_close("good.json", "edge.json")}
 
           """,
       }
@@ -157,7 +158,7 @@ test "designs that detect nothing are too close to rank" with scenarios {
             weak.json   FAIL       100.00%      100.0         100.0            0.00%       0.00                0
             dead.json   FAIL       100.00%        0.0           0.0            0.00%          -                0
             blind.json  FAIL       100.00%        0.0           0.0            0.00%          -                0
-            dead.json and blind.json are too close to rank. Raise --photons to be sure.
+            {too_close("dead.json", "blind.json")}
 
           """,
       }

@@ -93,21 +93,6 @@ test "the verdict names the dimmest position, and goes by it" (run: SmallRun) {
   expect report_lines(run, other).is_empty()
 }
 
-test "a warning comes just when a longer run could change the verdict" (run: SmallRun) {
-  flashes = run.flashes()
-  worst = F64(hits(darkest(flashes).fates))
-  needed = 10.0.ln() / 10.0 * F64(run.photons)
-  at_best = flashes.map(flash => F64(hits(flash.fates) + count_of(flash.fates, :at_bounce_limit)))
-  allowance = 4.0 + 2.0 * F64(if worst < needed { flashes.size } else { 1 }).ln()
-  is_close = (worst - needed).powi(2) < allowance * max(worst, needed)
-  luck = if is_close { 0.0 } else { (allowance * needed).sqrt() }
-
-  output = full(run.study())
-  expect output.contains("Raise --photons") == is_close
-  expect output.contains("could make up the shortfall. Raise --bounce-limit")
-    == (worst < needed and at_best.all(count => count + luck >= needed))
-}
-
 test "a report begins with the bar and the run" {
   run = SmallRun { photons: 7, along: 3, across: 2, seed: -5 }
   expect full(run.study()).lines()[0]

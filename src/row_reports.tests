@@ -4,6 +4,7 @@ import ./detector { Plastic }
 import ./geometry { Bar, Face, Millimeters }
 import ./main { with_tool, write_design }
 import ./testing/drafts { Draft, RowDraft, SensorDraft, both_ends, finish, target }
+import ./testing/words { grid_warning, rough_warning }
 
 fn short_bar(sensors: [SensorDraft]) -> Draft {
   Draft {
@@ -249,8 +250,8 @@ test "a row's sensors can go to different ends, and a row of one is still number
           The target is to detect 99% of events at a threshold of 20, which takes 31.8 photoelectrons on average.
           The dimmest position, x=200 y=30 mm, gives 148.7 and detects 100.00%.
           The timing target is 2 ns. Poorly timed slices: 0 of 3.
-          The grid may miss dim spots between sensors. Raise --along to be sure.
-          The timing figures are rough. Raise --photons to be sure.
+          {grid_warning}
+          {rough_warning}
 
         """,
     }

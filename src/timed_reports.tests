@@ -7,6 +7,7 @@ import ./testing/drafts {
   Draft, SensorDraft, both_ends, cube, target, timed_bar, two_ended, whole_cube,
 }
 import ./testing/printed { section }
+import ./testing/words { limit_warning, luck_warning, rough_warning, too_close }
 
 test "a timed design's report has a table of event timing, and the timing target" with scenarios {
   with_tool(() => {
@@ -119,7 +120,7 @@ test "a design with enough light fails for one slice's resolution" with scenario
           The target is to detect 99% of events at a threshold of 10, which takes 18.8 photoelectrons on average.
           The dimmest position, x=300 y=10 mm, gives 60.2 and detects 100.00%.
           The timing target is 0.6 ns. Poorly timed slices: 1 of 5.
-          The timing figures are rough. Raise --photons to be sure.
+          {rough_warning}
 
         """,
     }
@@ -201,7 +202,7 @@ test "a lone end pools its sensors, and fails where it misses too many events" w
           The target is to detect 99% of events at a threshold of 3, which takes 8.4 photoelectrons on average.
           The dimmest position, x=150 y=10 mm, gives 11.4 and detects 99.91%.
           The timing target is 2 ns. Poorly timed slices: 2 of 4.
-          The timing figures are rough. Raise --photons to be sure.
+          {rough_warning}
 
         """,
     }
@@ -270,8 +271,8 @@ test "slices with too few photons have no figures, and are left out of the slope
           The target is to detect 99% of events at a threshold of 3, which takes 8.4 photoelectrons on average.
           The dimmest position, x=175 y=10 mm, gives 5.0 and detects 87.53%.
           The timing target is 2 ns. Poorly timed slices: 6 of 6.
-          This is within sampling error of the target. Raise --photons to be sure.
-          The timing figures are rough. Raise --photons to be sure.
+          {luck_warning}
+          {rough_warning}
 
         """,
     }
@@ -303,8 +304,8 @@ test "a comparison ranks by the verdict with timing, and shows each design's tim
             jittery.json  FAIL       100.00%       20.0          20.0          100.00%       0.00                0       100.00%          0.100
             never.json    FAIL       100.00%        5.0           5.0           99.33%       0.00                0         0.55%              -
             seldom.json   FAIL       100.00%        5.0           5.0           99.33%       0.00                0         1.37%          0.100
-            jittery.json: The timing figures are rough. Raise --photons to be sure.
-            never.json and seldom.json are too close to rank. Raise --photons to be sure.
+            jittery.json: {rough_warning}
+            {too_close("never.json", "seldom.json")}
 
           """,
       }
@@ -329,12 +330,12 @@ test "among timed designs, an untimed one has dashes, and each design has its ow
             bar.json      PASS        35.73%       70.4          69.3          100.00%       2.38              329       100.00%          0.179
             untimed.json  PASS        33.12%       66.3          65.3          100.00%       2.37              118             -              -
             strict.json   FAIL        39.95%       78.7          75.3          100.00%       2.34             1781       100.00%          0.175
-            bar.json: The bounce limit may have changed these figures. Raise --bounce-limit.
-            bar.json: The timing figures are rough. Raise --photons to be sure.
-            untimed.json: The bounce limit may have changed these figures. Raise --bounce-limit.
-            strict.json: The bounce limit may have changed these figures. Raise --bounce-limit.
-            strict.json: The timing figures are rough. Raise --photons to be sure.
-            bar.json and untimed.json are too close to rank. Raise --photons to be sure.
+            bar.json: {limit_warning}
+            bar.json: {rough_warning}
+            untimed.json: {limit_warning}
+            strict.json: {limit_warning}
+            strict.json: {rough_warning}
+            {too_close("bar.json", "untimed.json")}
 
           """,
       }

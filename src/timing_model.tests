@@ -12,6 +12,7 @@ import ./testing/fates { Flash, times_at, traced }
 import ./testing/printed
 import ./testing/sizes { Dozens, Few }
 import ./testing/small_runs { SmallRun, darkest, mean, percent_seen }
+import ./testing/words { resolution_warning, rough_warning }
 
 type Ends = lid_alone | together | end_then_lid | lid_then_end
 
@@ -226,28 +227,9 @@ test "timing only adds to a report, apart from the verdict" (timed: TimedRun) {
   before = report.full(Study.run(Design { ..study.design, timing: none }, study.plan))
   after = report.full(study)
   kept = after.split_text("\n\n").filter(part => not part.starts_with("Event timing")).join("\n\n")
-  about_timing = ["  The timing ", "  The resolution is within "]
+  about_timing: List<Text> = ["  The timing target ", "  {rough_warning}", "  {resolution_warning}"]
   expect kept.replace("PASS", "FAIL")
       .lines()
       .filter(line => not about_timing.any(start => line.starts_with(start)))
     == before.replace("PASS", "FAIL").lines()
-}
-
-test "the timing figures are rough until a slice launches 30 events' photons" {
-  run = SmallRun { photons: 10, along: 2, across: 3, seed: 1 }
-  lid = Stretch { start: 16, length: 8 }
-  timed = TimedRun {
-    run,
-    end: :left,
-    lid,
-    ends: :together,
-    trigger: 1,
-    resolution_ns: 1,
-    percent: 1,
-  }.design()
-
-  (photons, is_rough) = each((99, true), (100, false))
-  expect report.full(Study.run(timed, Plan { ..run.plan(), photons }))
-      .ends_with("  The timing figures are rough. Raise --photons to be sure.\n")
-    == is_rough
 }

@@ -1,22 +1,111 @@
-// These tests draw designs and runs, and check which warnings both commands print for them.
+// These tests check which warnings a design gets, and that both commands print them.
+import server/scenarios { CommandResult, run_command }
 import ./design { Design }
 import ./detector { Nanoseconds, Plastic }
 import ./geometry { Bar, Face }
-import ./testing/printed
+import ./main { with_tool, write_design }
 import ./ranking { Candidate }
 import ./report
-import ./testing/drafts { Draft, SensorDraft, both_ends, edges_mm, end_sensors, finish, target }
+import ./testing/drafts {
+  Draft, SensorDraft, both_ends, cube, edges_mm, end_sensors, finish, ideal, leaky, lopsided,
+  target,
+}
+import ./testing/fates { count_of, hits }
+import ./testing/printed { section }
 import ./testing/sizes { Dozen, Dozens, Few }
+import ./testing/small_runs { SmallRun, darkest }
+import ./testing/words {
+  grid_warning, limit_warning, luck_warning, resolution_warning, rough_warning, shortfall_warning,
+}
 import ./verdict
 
 // A report ends with its warnings, and a comparison has to give the same ones in the same order.
 fn printed_warnings(study: Study) -> List<Text> {
   verdict = if study.verdict.passes { "PASS" } else { "FAIL" }
-  lines = printed.section(report.full(study), verdict).filter(line => line.contains("Raise --"))
+  lines = section(report.full(study), verdict).filter(line => line.contains("Raise --"))
   compared = report.comparison([Candidate { name: "bar", study }], study.plan)
-  expect printed.section(compared, "Designs")[2..] == lines.map(line => "bar: {line}")
+  expect section(compared, "Designs")[2..] == lines.map(line => "bar: {line}")
   lines
 }
+
+// A patch that starts and ends on a multiple of 5 mm, unless it's on an end, where it has no x.
+data Placed { face: Face, start: Dozen, size: Dozen }
+type Placings = List<Placed> where 1 <= it.size <= 6
+
+fn Placed.edges(self) -> (Int, Int) {
+  match @face {
+    :left => (0, 0)
+    :right => (120, 120)
+    else => (5 * @start, 5 * (@start + @size))
+  }
+}
+
+fn Placed.middle(self) -> F64 { F64(@edges().0 + @edges().1) / 2.0 }
+
+// Each sensor has a lane of its own, so that none overlap.
+fn Placed.sensor(self, lane: Int) -> SensorDraft {
+  sensor = SensorDraft { name: "s{lane}", face: @face, efficiency: 1.0 }
+  (x_mm, across) = (edges_mm(@edges().0, @edges().1), edges_mm(lane, lane + 1))
+  match @face {
+    :left | :right => SensorDraft { ..sensor, y_mm: across }
+    :front | :back => SensorDraft { ..sensor, x_mm, z_mm: across }
+    :bottom | :top => SensorDraft { ..sensor, x_mm, y_mm: across }
+  }
+}
+
+// A position is only dim if none of its photons is detected. If it's timed, it always fails.
+fn dotted_bar(placings: [Placed], is_timed: Bool) -> Design {
+  draft = Draft {
+    bar: Bar { length_mm: 120, width_mm: 6, thickness_mm: 6 },
+    plastic: Plastic { absorption_length_mm: 2100 },
+    finish: finish(:polished, :mirror_film),
+    sensors: List.filled_by(placings.size, at => placings[at].sensor(at)),
+    target: target(photons_per_event: 1, threshold: 1, percent: 0.1),
+  }
+
+  if is_timed {
+    draft.timed([["s0"]], trigger: 99, resolution_ns: 1).design()
+  } else {
+    draft.design()
+  }
+}
+
+// A run of a dotted bar that may stop many of its photons, a few or none.
+data HurriedRun {
+  placings: Placings,
+  is_timed: Bool,
+  along: Few,
+  across: Few,
+  dozens: Dozens,
+  bounces: Dozens,
+  seed: Int,
+}
+
+fn HurriedRun.study(self) -> Study {
+  Study.run(dotted_bar(@placings, @is_timed), Plan {
+    photons: 12 * @dozens,
+    along: @along,
+    across: @across,
+    bounce_limit: @bounces * @bounces,
+    seed: @seed,
+  })
+}
+
+// A short guide with a sensor all over each end. A high trigger leaves slices with no resolution.
+fn timed_guide(trigger: Int, resolution_ns: F64) -> Design {
+  guide = Draft {
+    bar: Bar { length_mm: 120, width_mm: 20, thickness_mm: 10 },
+    plastic: Plastic { absorption_length_mm: 200 },
+    finish: finish(:polished, :bare),
+    sensors: end_sensors(efficiency: 1.0),
+    target: target(photons_per_event: 7, threshold: 1, percent: 5.0),
+  }
+
+  goal = Nanoseconds.from_float(resolution_ns, :half_even) else panic("a resolution is small")
+  guide.timed(both_ends, trigger, goal).design()
+}
+
+// The light's sampling error
 
 // This needs a signal of 2.996, which is 300 photons of 10,000.
 const modest_target = Target {
@@ -63,49 +152,99 @@ test "the exact chance of a wrong verdict that isn't a close call is under 1 in 
   expect sure_pass < 0.025 and F64(along * across) * sure_failure < 0.025
 }
 
-// A patch that starts and ends on a multiple of 5 mm, unless it's on an end, where it has no x.
-data Placed { face: Face, start: Dozen, size: Dozen }
-type Placings = List<Placed> where 1 <= it.size <= 6
+test "a design that only fails by the worst luck of its 60 positions comes with a warning"
+    with scenarios {
+  with_tool(() => {
+    // Every position truly gives 100 photoelectrons, which is enough.
+    enough = cube(target(photons_per_event: 1000, threshold: 86, percent: 90.0), efficiency: 0.1)
+    write_design("enough", enough)
+    conclusion = section(run_command("report enough --photons 1000 --seed 4").stdout, "FAIL")
+    expect conclusion[0].ends_with("which takes 98.1 photoelectrons on average.")
+    expect conclusion[2..] == [luck_warning]
+    expect run_command("compare enough --photons 1000 --seed 4").stdout
+      .ends_with("enough: {conclusion[2]}\n")
+  })
+}
 
-fn Placed.edges(self) -> (Int, Int) {
-  match @face {
-    :left => (0, 0)
-    :right => (120, 120)
-    else => (5 * @start, 5 * (@start + @size))
+// The bounce limit
+
+test "a design that only fails by the bounce limit and bad luck together comes with a warning"
+    with scenarios {
+  guide = Draft {
+    bar: Bar { length_mm: 100, width_mm: 20, thickness_mm: 10 },
+    plastic: Plastic { absorption_length_mm: 4000 },
+    finish: finish(:cast, :black_paper),
+    faces: Map.of_pairs([("right", finish(:cast, :black_paint))]),
+    sensors: [SensorDraft { name: "tube", face: :left, efficiency: 1.0, coupling_index: 1.58 }],
+    target: target(photons_per_event: 1000, threshold: 250, percent: 50.0),
+  }
+
+  with_tool(() => {
+    write_design("guide", guide)
+    expect run_command("report guide --along 4").exit_code == 0
+    hurried = run_command("report guide --along 4 --photons 2000 --bounce-limit 15 --seed 42")
+    expect section(hurried.stdout, "FAIL")[2..] == [shortfall_warning]
+  })
+}
+
+test "the bounce limit's warning goes by the position that would then be dimmest" with scenarios {
+  // The position that's dimmer now has so many photons at the limit that it would be the brighter.
+  var mirrored = Draft {
+    bar: Bar { length_mm: 100, width_mm: 20, thickness_mm: 10 },
+    plastic: Plastic { absorption_length_mm: 4000 },
+    finish: finish(:cast, :mirror_film),
+    sensors: [SensorDraft { name: "tube", face: :left, efficiency: 0.5, coupling_index: 1.58 }],
+    target: target(photons_per_event: 1000, threshold: 890, percent: 50.0),
+  }
+
+  command = "compare guide.json --photons 2000 --along 2 --across 1 --bounce-limit 4"
+  figures = """
+    Designs tested at 2 x 1 positions with 2,000 photons each (seed 1)
+      design      verdict  collected  mean p.e.  dimmest p.e.  events detected  spread ns  at bounce limit
+      guide.json  FAIL        12.97%       63.3          32.0            0.00%       2.02             3378
+
+    """
+  with_tool(() => {
+    write_design("guide.json", mirrored)
+    expect run_command(command)
+      == CommandResult { exit_code: 1, stdout: "{figures}  guide.json: {shortfall_warning}\n" }
+    mirrored.target.threshold_photoelectrons = 950
+    write_design("guide.json", mirrored)
+    expect run_command(command)
+      == CommandResult { exit_code: 1, stdout: "{figures}  guide.json: {limit_warning}\n" }
+  })
+}
+
+test "with no word of the bounce limit, lifting it adds at most 1% to any signal" (
+  run: HurriedRun,
+) {
+  hurried = run.study()
+  if printed_warnings(hurried).any(line => line.ends_with("Raise --bounce-limit.")) { return }
+
+  patient = Study.run(hurried.design, Plan { ..hurried.plan, bounce_limit: 1_000_000_000 })
+  for at, cell in patient.survey.cells {
+    expect 100 * cell.detected() <= 101 * hurried.survey.cells[at].detected()
   }
 }
 
-fn Placed.middle(self) -> F64 { F64(@edges().0 + @edges().1) / 2.0 }
-
-// Each sensor has a lane of its own, so that none overlap.
-fn Placed.sensor(self, lane: Int) -> SensorDraft {
-  sensor = SensorDraft { name: "s{lane}", face: @face, efficiency: 1.0 }
-  (x_mm, across) = (edges_mm(@edges().0, @edges().1), edges_mm(lane, lane + 1))
-  match @face {
-    :left | :right => SensorDraft { ..sensor, y_mm: across }
-    :front | :back => SensorDraft { ..sensor, x_mm, z_mm: across }
-    :bottom | :top => SensorDraft { ..sensor, x_mm, y_mm: across }
-  }
+test "photons at the limit get one warning, if they're over 1% of any position's signal" (
+  run: HurriedRun,
+) {
+  study = run.study()
+  is_cut_short =
+    study.survey.cells.any(cell => F64(cell.at_bounce_limit) > F64(cell.detected()) / 100.0)
+  given = printed_warnings(study)
+  expect given.has(limit_warning) == (is_cut_short and not given.has(shortfall_warning))
 }
 
-// A position is only dim if none of its photons is detected. If it's timed, it always fails.
-fn dotted_bar(placings: [Placed], is_timed: Bool) -> Design {
-  draft = Draft {
-    bar: Bar { length_mm: 120, width_mm: 6, thickness_mm: 6 },
-    plastic: Plastic { absorption_length_mm: 2100 },
-    finish: finish(:polished, :mirror_film),
-    sensors: List.filled_by(placings.size, at => placings[at].sensor(at)),
-    target: target(photons_per_event: 1, threshold: 1, percent: 0.1),
-  }
-
-  if is_timed {
-    draft.timed([["s0"]], trigger: 99, resolution_ns: 1).design()
-  } else {
-    draft.design()
-  }
+test "one photon at the limit is over 1% of 99 that are detected, but not of 100" {
+  (photons, detected) = each((332, 99), (333, 100))
+  study = Study.run(timed_guide(1, 1.0), Plan { photons, along: 1, across: 1, bounce_limit: 40 })
+  expect study.dimmest().detected() == detected and study.dimmest().at_bounce_limit == 1
+  expect printed_warnings(study).has(limit_warning) == (detected == 99)
 }
 
-const grid_warning = "The grid may miss dim spots between sensors. Raise --along to be sure."
+// The grid
 
 test "a bar with no dim position is warned of any two sensors that the grid can't look between" (
   placings: Placings,
@@ -123,24 +262,14 @@ test "a bar with no dim position is warned of any two sensors that the grid can'
   expect printed_warnings(study).has(grid_warning) == (is_lit and is_crowded)
 }
 
-// A short guide with a sensor all over each end. A high trigger leaves slices with no resolution.
-fn timed_guide(trigger: Int, resolution_ns: F64) -> Design {
-  guide = Draft {
-    bar: Bar { length_mm: 120, width_mm: 20, thickness_mm: 10 },
-    plastic: Plastic { absorption_length_mm: 200 },
-    finish: finish(:polished, :bare),
-    sensors: end_sensors(efficiency: 1.0),
-    target: target(photons_per_event: 7, threshold: 1, percent: 5.0),
-  }
+// Timing
 
-  goal = Nanoseconds.from_float(resolution_ns, :half_even) else panic("a resolution is small")
-  guide.timed(both_ends, trigger, goal).design()
+test "the timing figures are rough until a slice launches 30 events' photons" {
+  timed = lopsided().timed([["lid", "end"]], trigger: 1, resolution_ns: 1).design()
+  (photons, is_rough) = each((99, true), (100, false))
+  study = Study.run(timed, Plan { photons, along: 2, across: 3, bounce_limit: 20 })
+  expect (printed_warnings(study).last() == rough_warning) == is_rough
 }
-
-const rough_warning = "The timing figures are rough. Raise --photons to be sure."
-
-const timing_warning =
-  "The resolution is within sampling error of its target. Raise --photons to be sure."
 
 test "timing is called rough, or else close if the worst resolution is near its target" (
   trigger: Few,
@@ -160,71 +289,43 @@ test "timing is called rough, or else close if the worst resolution is near its 
     expected: List<Text> = if plan.photons * across < 30 * 7 {
       [rough_warning]
     } else if not reached.has(none) and (worst - goal).abs() < goal * error {
-      [timing_warning]
+      [resolution_warning]
     } else {
       []
     }
 
     given = printed_warnings(Study.run(timed_guide(trigger, goal), plan))
-    expect given.filter(line => line == rough_warning or line == timing_warning) == expected
+    expect given.filter(line => line == rough_warning or line == resolution_warning) == expected
   }
 }
 
-// A run of a dotted bar that may stop many of its photons, a few or none.
-data HurriedRun {
-  placings: Placings,
-  is_timed: Bool,
-  along: Few,
-  across: Few,
-  dozens: Dozens,
-  bounces: Dozens,
-  seed: Int,
-}
+// Several warnings
 
-fn HurriedRun.study(self) -> Study {
-  Study.run(dotted_bar(@placings, @is_timed), Plan {
-    photons: 12 * @dozens,
-    along: @along,
-    across: @across,
-    bounce_limit: @bounces * @bounces,
-    seed: @seed,
+test "a verdict that a longer run could change comes with a warning" with scenarios {
+  with_tool(() => {
+    write_design("ideal", ideal())
+    write_design("leaky", leaky())
+    few = run_command("report ideal --photons 1")
+    expect section(few.stdout, "PASS")[2] == luck_warning
+    stopped = run_command("report leaky --along 2 --photons 2000 --bounce-limit 1")
+    expect section(stopped.stdout, "FAIL")[2] == shortfall_warning
   })
 }
 
-test "with no word of the bounce limit, lifting it adds at most 1% to any signal" (
-  run: HurriedRun,
-) {
-  hurried = run.study()
-  if printed_warnings(hurried).any(line => line.ends_with("Raise --bounce-limit.")) { return }
+test "a warning comes just when a longer run could change the verdict" (run: SmallRun) {
+  flashes = run.flashes()
+  worst = F64(hits(darkest(flashes).fates))
+  needed = 10.0.ln() / 10.0 * F64(run.photons)
+  at_best = flashes.map(flash => F64(hits(flash.fates) + count_of(flash.fates, :at_bounce_limit)))
+  allowance = 4.0 + 2.0 * F64(if worst < needed { flashes.size } else { 1 }).ln()
+  is_close = (worst - needed).powi(2) < allowance * max(worst, needed)
+  luck = if is_close { 0.0 } else { (allowance * needed).sqrt() }
 
-  patient = Study.run(hurried.design, Plan { ..hurried.plan, bounce_limit: 1_000_000_000 })
-  for at, cell in patient.survey.cells {
-    expect 100 * cell.detected() <= 101 * hurried.survey.cells[at].detected()
-  }
-}
-
-const luck_warning = "This is within sampling error of the target. Raise --photons to be sure."
-
-const shortfall_warning =
-  "The photons at the bounce limit could make up the shortfall. Raise --bounce-limit."
-
-const limit_warning = "The bounce limit may have changed these figures. Raise --bounce-limit."
-
-test "photons at the limit get one warning, if they're over 1% of any position's signal" (
-  run: HurriedRun,
-) {
-  study = run.study()
-  is_cut_short =
-    study.survey.cells.any(cell => F64(cell.at_bounce_limit) > F64(cell.detected()) / 100.0)
-  given = printed_warnings(study)
-  expect given.has(limit_warning) == (is_cut_short and not given.has(shortfall_warning))
-}
-
-test "one photon at the limit is over 1% of 99 that are detected, but not of 100" {
-  (photons, detected) = each((332, 99), (333, 100))
-  study = Study.run(timed_guide(1, 1.0), Plan { photons, along: 1, across: 1, bounce_limit: 40 })
-  expect study.dimmest().detected() == detected and study.dimmest().at_bounce_limit == 1
-  expect printed_warnings(study).has(limit_warning) == (detected == 99)
+  given = printed_warnings(run.study())
+  expect given.has(luck_warning) == is_close
+  expect not given.has(rough_warning) and not given.has(resolution_warning)
+  expect given.has(shortfall_warning)
+    == (worst < needed and at_best.all(count => count + luck >= needed))
 }
 
 test "warnings come in the order of light, the bounce limit, the grid and timing" (
@@ -237,7 +338,7 @@ test "warnings come in the order of light, the bounce limit, the grid and timing
     limit_warning,
     grid_warning,
     rough_warning,
-    timing_warning,
+    resolution_warning,
   ]
   expect given == order.filter(line => given.has(line))
 }
