@@ -1,10 +1,15 @@
-// These tests work out every printed figure again, from a plain list of each photon's fate.
-import ./testing/drafts { lopsided }
+// These tests check a report's light, arrival times, fates, dim regions and verdict.
+import server/scenarios { run_command }
+import ./geometry { Face }
+import ./main { with_tool, write_design }
+import ./testing/drafts { blind, finish, ideal, leaky, lopsided }
 import ./testing/fates { all_fates, count_of, hits, times_at }
 import ./testing/printed
 import ./testing/small_runs {
   SmallRun, darkest, detection_figures, entered, is_dim, mean, percent_of, photoelectrons, spread,
 }
+
+// Drawn runs, whose figures are worked out again from a plain list of each photon's fate
 
 fn report_lines(run: SmallRun, title: Str) -> List<Text> {
   printed.section(full(run.study()), title)
@@ -93,6 +98,8 @@ test "the verdict names the dimmest position, and goes by it" (run: SmallRun) {
   expect report_lines(run, other).is_empty()
 }
 
+// Designs whose figures are known
+
 test "a report begins with the bar and the run" {
   run = SmallRun { photons: 7, along: 3, across: 2, seed: -5 }
   expect full(run.study()).lines()[0]
@@ -107,4 +114,101 @@ test "a name can't forge a line of the output" {
   output = full(study) + comparison([Candidate { name: "bar\nPASS", study }], plan)
   expect not warnings.of(study).is_empty()
   expect output.lines().count(line => line.trim().starts_with("PASS")) == Int(study.verdict.passes)
+}
+
+test "a design that detects every photon passes" with scenarios {
+  with_tool(() => {
+    write_design("ideal", ideal())
+    ran = run_command("report ideal --along 2 --across 2 --photons 100")
+    graph = "#".repeat(30)
+    expect ran.exit_code == 0 and ran.stderr == ""
+    expect printed.section(ran.stdout, "Light") == [
+      "x mm collected y=2.5 y=7.5",
+      "2.5 100.00% 3.0 3.0 {graph}",
+      "7.5 100.00% 3.0 3.0 {graph}",
+    ]
+    expect printed.section(ran.stdout, "PASS") == [
+      "The target is to detect 90% of events at a threshold of 1, which takes 2.3 photoelectrons on average.",
+      "The dimmest position, x=2.5 y=2.5 mm, gives 3.0 and detects 95.02%.",
+    ]
+  })
+}
+
+test "a design that collects every photon but detects none fails" with scenarios {
+  with_tool(() => {
+    write_design("blind", blind())
+    ran = run_command("report blind --along 1 --across 1 --photons 100")
+    expect ran.exit_code == 1
+    expect printed.section(ran.stdout, "Light")[1] == "5 100.00% 0.0*"
+    expect printed.section(ran.stdout, "FAIL")[1].ends_with("detects 0.00%.")
+  })
+}
+
+test "the printed fates add up to the photons that were launched" with scenarios {
+  with_tool(() => {
+    write_design("leaky", leaky())
+    ran = run_command("report leaky --along 3 --across 2 --photons 333 --bounce-limit 5")
+    counts = printed.section(ran.stdout, "Fates")
+      .filter_map(line => line.words().list().reversed()[1].to_int())
+    expect counts.size == 7 and counts.all(count => count > 0)
+    expect counts[..6].sum() == 1998 and counts[6] == 1998
+    expect printed.section(ran.stdout, "Fates")[5].starts_with("reached the bounce limit of 5")
+  })
+}
+
+// The first, mean and spread of a row of arrival times.
+fn printed_times(row: Str) -> List<F64> {
+  row.words().list()[3..].filter_map(word => word.to_float())
+}
+
+test "in a small cube, the arrival times are those of the plastic's decay" with scenarios {
+  with_tool(() => {
+    write_design("ideal", ideal())
+    output = run_command("report ideal --along 1 --across 1 --photons 60000").stdout
+    for face in Face.all {
+      row = printed.section(output, "Arrival times at sensor \"{face.name}\"")[1]
+      [first, mean, spread] = printed_times(row) else panic("a row has three times")
+      expect first < 0.05 and mean.is_near(2.13, 0.1) and spread.is_near(2.1, 0.12)
+    }
+  })
+}
+
+test "light from farther along the bar arrives later" with scenarios {
+  with_tool(() => {
+    var guide = leaky()
+    guide.finish.surface = :cast
+    guide.faces["bottom"] = finish(:cast, :black_paper)
+    write_design("guide", guide)
+    output = run_command("report guide --along 2 --photons 2000").stdout
+    [_, near, far] = printed.section(output, "Arrival times") else panic("there are two slices")
+
+    // Light crosses 150 mm of plastic in 0.79 ns, and 450 mm in 2.37 ns.
+    expect 0.79 <= printed_times(near)[0] < 2.37 <= printed_times(far)[0]
+  })
+}
+
+test "a sensor that sees nothing has no times" with scenarios {
+  with_tool(() => {
+    write_design("blind", blind())
+    output = run_command("report blind --along 1 --photons 100").stdout
+    expect printed.section(output, "Arrival times")[1] == "5 0.0 0 - - -"
+  })
+}
+
+test "a bar that's bright by its sensor fails for its dim far end" with scenarios {
+  with_tool(() => {
+    write_design("ideal", ideal())
+    write_design("leaky", leaky())
+    ran = run_command("report leaky --along 3 --across 2 --photons 10000")
+    expect ran.exit_code == 1
+    expect printed.section(ran.stdout, "Light")[1..].map(row => row.count("*")) == [0, 2, 2]
+    [_, region] = printed.section(ran.stdout, "Dim regions") else panic("there's one region")
+    expect region.starts_with("200 to 600 0 to 20 ")
+    [_, dimmest] = printed.section(ran.stdout, "FAIL") else panic("there's no warning")
+    expect dimmest.starts_with("The dimmest position, x=500 ")
+    [signal, percent] = region.words().list()[6..] else panic("a region has two figures")
+    expect dimmest.ends_with("gives {signal} and detects {percent}.")
+    expect printed.section(run_command("report ideal --photons 1").stdout, "Dim regions")
+      == ["none"]
+  })
 }
