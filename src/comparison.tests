@@ -1,19 +1,19 @@
 // These tests check what a comparison prints for each design.
-import server/scenarios { run_command }
+import server/scenarios { CommandResult, run_command }
 import ./design { Design }
 import ./main { with_tool, write_design }
 import ./ranking { Candidate }
 import ./report
 import ./study { Study }
 import ./survey { Plan }
-import ./testing/drafts { leaky, lopsided, target }
+import ./testing/drafts { cube, leaky, lopsided, target }
 import ./testing/fates { all_fates, count_of, hits, times_at }
 import ./testing/printed
 import ./testing/sizes { Dozens, Few }
 import ./testing/small_runs {
   SmallRun, darkest, detection_figures, entered, is_dim, photoelectrons, spread,
 }
-import ./testing/words { shortfall_warning, too_close }
+import ./testing/words { luck_warning, shortfall_warning, too_close }
 
 test "a comparison's row sums up the whole bar" (run: SmallRun) {
   flashes = run.flashes()
@@ -95,5 +95,29 @@ test "a comparison keeps each design's warnings, and its photons at the bounce l
     rows = printed.section(run_command("compare leaky {options}").stdout, "Designs")
     expect rows[1].words().last() == fates[5].words().get(6)
     expect rows[2] == "leaky: {shortfall_warning}"
+  })
+}
+
+test "a share of events shows as many places as keep it on its side of the target" with scenarios {
+  with_tool(() => {
+    // Both detect 95.02129% of events.
+    for (file, percent) in [("misses.json", 95.0213), ("meets.json", 95.0212)] {
+      wanted = target(photons_per_event: 3, threshold: 1, percent: percent)
+      write_design(file, cube(wanted, side_mm: 1, decay_time_ns: 0))
+    }
+
+    expect run_command("compare misses.json meets.json --photons 100 --along 1 --across 1")
+      == CommandResult {
+        exit_code: 1,
+        stdout: """
+          Designs tested at 1 x 1 positions with 100 photons each (seed 1)
+            design       verdict  collected  mean p.e.  dimmest p.e.  events detected  spread ns  at bounce limit
+            meets.json   PASS       100.00%        3.0           3.0         95.0213%       0.00                0
+            misses.json  FAIL       100.00%        3.0           3.0           95.02%       0.00                0
+            meets.json: {luck_warning}
+            misses.json: {luck_warning}
+
+          """,
+      }
   })
 }

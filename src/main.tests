@@ -1,7 +1,11 @@
 // These tests run the real main on a simulated machine, and check its exit codes and refusals.
+import json
 import server/scenarios { CommandResult, run_command, start_command, write_file }
-import ./geometry { Face }
-import ./testing/drafts { Draft, blind, ideal, leaky, timed_bar, two_ended }
+import ./detector { Plastic }
+import ./geometry { Bar, Face }
+import ./testing/drafts {
+  Draft, RowDraft, SensorDraft, blind, finish, ideal, leaky, target, timed_bar, two_ended,
+}
 
 // Other modules' tests use these two to run the command.
 pub fn with_tool(scene: fn()) { scenarios.run(main, autostart: false, () => scene()) }
@@ -81,6 +85,65 @@ test "a patch that overhangs its face is refused" with scenarios {
       stderr: "scintillator: wide: sensor \"tube\" overhangs the left face,"
         + " where y is 0 to 20 mm and z is 0 to 20 mm\n",
     }
+  })
+}
+
+// The bar of examples/two-ended.json.
+fn long_bar() -> Draft {
+  Draft {
+    bar: Bar { length_mm: 1000, width_mm: 60, thickness_mm: 10 },
+    plastic: Plastic { absorption_length_mm: 2100 },
+    finish: finish(:polished, :foil),
+    sensors: [
+      SensorDraft { name: "near", face: :left, y_mm: [27, 33], z_mm: [2, 8], efficiency: 0.4 },
+      SensorDraft { name: "far", face: :right, y_mm: [27, 33], z_mm: [2, 8], efficiency: 0.4 },
+    ],
+    target: target(photons_per_event: 20_000, threshold: 40, percent: 99.0),
+  }
+}
+
+test "patches that overlap by a micrometer are refused" with scenarios {
+  var draft = long_bar()
+  draft.sensors.push(SensorDraft {
+    name: "extra",
+    face: :left,
+    y_mm: [32.999, 39],
+    z_mm: [2, 8],
+    efficiency: 0.4,
+  })
+
+  with_tool(() => {
+    write_design("d.json", draft)
+    expect run_command("report d.json --photons 100 --along 1 --across 1") == CommandResult {
+      exit_code: 2,
+      stderr: "scintillator: d.json: sensors \"near\" and \"extra\" overlap on the left face\n",
+    }
+  })
+}
+
+test "a comparison is refused if a row's last sensor overhangs in its last design" with scenarios {
+  var draft = long_bar()
+  draft.sensors[1].y_mm = [3, 9]
+  draft.sensors[1].row = RowDraft { count: 4, along: "y", pitch_mm: 17.001 }
+  with_tool(() => {
+    write_design("good.json", long_bar())
+    write_design("d.json", draft)
+    expect run_command("compare good.json d.json --photons 100 --along 1 --across 1")
+      == CommandResult {
+        exit_code: 2,
+        stderr: "scintillator: d.json: sensor \"far.4\" overhangs the right face,"
+          + " where y is 0 to 60 mm and z is 0 to 10 mm\n",
+      }
+  })
+}
+
+test "timing that's null is refused, and isn't taken to mean none" with scenarios {
+  var tree = json.Tree.read_json(long_bar().text()) else panic("a draft is JSON")
+  expect tree.put("timing", :null)
+  with_tool(() => {
+    write_file("d.json", tree.json())
+    expect run_command("report d.json --photons 100 --along 1 --across 1")
+      == CommandResult { exit_code: 2, stderr: "scintillator: d.json: timing: can't be null\n" }
   })
 }
 

@@ -7,8 +7,8 @@ import ./main { with_tool, write_design }
 import ./ranking { Candidate }
 import ./report
 import ./testing/drafts {
-  Draft, SensorDraft, both_ends, cube, edges_mm, end_sensors, finish, ideal, leaky, lopsided,
-  target,
+  Draft, RowDraft, SensorDraft, both_ends, cube, edges_mm, end_sensors, finish, ideal, leaky,
+  lopsided, target,
 }
 import ./testing/fates { count_of, hits }
 import ./testing/printed { section }
@@ -341,4 +341,86 @@ test "warnings come in the order of light, the bounce limit, the grid and timing
     resolution_warning,
   ]
   expect given == order.filter(line => given.has(line))
+}
+
+test "a design can get a warning of each kind at once" with scenarios {
+  side = SensorDraft {
+    name: "side",
+    face: :front,
+    x_mm: [60, 66],
+    z_mm: [2, 8],
+    efficiency: 0.4,
+    row: RowDraft { count: 2, along: "x", pitch_mm: 74 },
+  }
+
+  bar = Draft {
+    bar: Bar { length_mm: 200, width_mm: 20, thickness_mm: 10 },
+    plastic: Plastic { absorption_length_mm: 2100 },
+    finish: finish(:polished, :foil),
+    sensors: end_sensors(efficiency: 0.4) + [side],
+    target: target(photons_per_event: 200, threshold: 20, percent: 99.0),
+  }
+
+  with_tool(() => {
+    write_design("doubtful.json", bar.timed(both_ends, trigger: 2, resolution_ns: 0.18))
+    expect run_command("report doubtful.json --photons 3000 --along 2 --across 2 --bounce-limit 20")
+      == CommandResult {
+        exit_code: 1,
+        stdout: """
+          A 200 x 20 x 10 mm bar, tested at 2 x 2 positions with 3,000 photons each (seed 1)
+
+          Light along the bar: the share that enters a sensor, and photoelectrons per event (* is dim)
+            x mm  collected   y=5   y=15
+              50     46.87%  36.3   39.7   ##############################
+             150     45.48%  36.7   34.8   #############################
+
+          Arrival times at sensor "near", in ns
+            x mm  photoelectrons  sample  first  mean  spread
+              50            19.4     581   0.29  2.50    2.16
+             150            12.4     371   0.86  3.14    2.12
+
+          Arrival times at sensor "far", in ns
+            x mm  photoelectrons  sample  first  mean  spread
+              50            14.3     428   0.81  3.26    2.18
+             150            20.0     599   0.28  2.51    2.11
+
+          Arrival times at sensor "side.1", in ns
+            x mm  photoelectrons  sample  first  mean  spread
+              50             3.6     108   0.14  2.30    2.26
+             150             0.5      15   0.66  1.93    1.12
+
+          Arrival times at sensor "side.2", in ns
+            x mm  photoelectrons  sample  first  mean  spread
+              50             0.7      22   0.66  2.40    1.60
+             150             2.9      88   0.15  2.56    2.45
+
+          Event timing at a trigger of 2 (* is poorly timed)
+            x mm  events timed  time ns  resolution ns  difference ns  position mm
+              50       100.00%    0.994          0.183         -0.729         25.0  *
+             150        99.98%    1.017          0.212          0.739         28.9  *
+
+          Fates
+            detected                         2212   18.43%
+            entered a sensor undetected      3329   27.74%
+            absorbed in the plastic           572    4.77%
+            absorbed by the wrap             3830   31.92%
+            escaped                             0    0.00%
+            reached the bounce limit of 20   2057   17.14%
+            all photons                     12000  100.00%
+
+          Dim regions, where too many events would be missed
+            none
+
+          FAIL
+            The target is to detect 99% of events at a threshold of 20, which takes 31.8 photoelectrons on average.
+            The dimmest position, x=150 y=15 mm, gives 34.8 and detects 99.74%.
+            The timing target is 0.18 ns. Poorly timed slices: 2 of 2.
+            {luck_warning}
+            {limit_warning}
+            {grid_warning}
+            {resolution_warning}
+
+          """,
+      }
+  })
 }
