@@ -2,7 +2,7 @@
 # Runs the built program, $PROGRAM, on a paddle with several finishes and several dim regions.
 set -eu
 top=$(dirname "$0")/..
-. "$top/test/expect"
+. "$top/test/helpers"
 
 # The corners beside the sensor are dim, and so is the far end. Each region gives its own dimmest.
 cat > paddle.json <<END

@@ -1,7 +1,9 @@
 #!/bin/sh
 # Runs the built program, $PROGRAM, on the example designs. It starts in an empty folder.
 set -eu
-examples=$(dirname "$0")/../examples
+top=$(dirname "$0")/..
+. "$top/test/helpers"
+examples=$top/examples
 
 "$PROGRAM" report "$examples/foil.json" > first
 grep -q '^PASS$' first
@@ -14,7 +16,7 @@ done
 
 code=0
 untimed=$(printf 'examples/%s.json ' foil ground painted two-ended)
-(cd "$examples/.." && "$PROGRAM" compare $untimed) > ranking || code=$?
+(cd "$top" && "$PROGRAM" compare $untimed) > ranking || code=$?
 test "$code" = 1
 awk '$1 ~ /json$/ { print $1, $2 }' ranking > verdicts
 diff - verdicts <<END
@@ -25,11 +27,11 @@ examples/painted.json FAIL
 END
 
 # README.md shows this comparison, figure for figure.
-sed -n '/^    Designs tested/,/^$/s/^    //p' "$examples/../README.md" | diff - ranking
+sed -n '/^    Designs tested/,/^$/s/^    //p' "$top/README.md" | diff - ranking
 
 # White paper is truly 6% dimmer than foil. This seed ranks it first, and has to say it's unsure.
 cp "$examples/foil.json" foil.json
-sed 's/"foil"/"white_paper"/' foil.json > white_paper.json
+vary foil.json wrap='"white_paper"' > white_paper.json
 "$PROGRAM" compare foil.json white_paper.json --seed 3 > close
 test "$(tail -n 1 close)" \
   = '  white_paper.json and foil.json are too close to rank. Raise --photons to be sure.'

@@ -2,7 +2,7 @@
 # Runs the built program, $PROGRAM, on timed designs. It starts in an empty folder.
 set -eu
 top=$(dirname "$0")/..
-. "$top/test/expect"
+. "$top/test/helpers"
 example=$top/examples/timed.json
 
 # README.md shows this table, figure for figure.
@@ -17,7 +17,7 @@ cmp one three
 
 # Grinding narrows the spread of single photons, and yet fails on timing alone.
 cp "$example" polished.json
-sed 's/polished/ground/; s/foil/ptfe/' polished.json > ground.json
+vary polished.json surface='"ground"' wrap='"ptfe"' > ground.json
 code=0
 "$PROGRAM" compare ground.json polished.json > ranking || code=$?
 test "$code" = 1

@@ -2,7 +2,7 @@
 # Runs the built program, $PROGRAM, on designs whose answers need a warning.
 set -eu
 top=$(dirname "$0")/..
-. "$top/test/expect"
+. "$top/test/helpers"
 
 # The first row of sensors lines up with the grid, which hides that the bar is mostly dim.
 cat > in-step.json <<END
@@ -17,13 +17,24 @@ cat > in-step.json <<END
   "target": {"photons_per_event": 20000, "threshold_photoelectrons": 40, "detected_percent": 99}
 }
 END
-sed 's/"pitch_mm": 50/"pitch_mm": 45/' in-step.json > dim.json
+vary in-step.json pitch_mm=45 > dim.json
 
-# Prints examples/two-ended.json with a sensor whose middle is at x=403, and one more.
+# Prints a two-ended bar with a sensor whose middle is at x=403, and one more where asked.
 with_side_sensors() {
-  a='{"name": "a", "face": "front", "x_mm": [400, 406], "efficiency": 0.4}'
-  b="{\"name\": \"b\", \"face\": \"$1\", \"x_mm\": [$2], \"efficiency\": 0.4}"
-  sed "/\"far\"/s/\$/, $a, $b/" "$top/examples/two-ended.json"
+  cat <<END
+{
+  "bar": {"length_mm": 1000, "width_mm": 60, "thickness_mm": 10},
+  "plastic": {"absorption_length_mm": 2100},
+  "finish": {"surface": "polished", "wrap": "foil"},
+  "sensors": [
+    {"name": "near", "face": "left", "y_mm": [27, 33], "z_mm": [2, 8], "efficiency": 0.4},
+    {"name": "far", "face": "right", "y_mm": [27, 33], "z_mm": [2, 8], "efficiency": 0.4},
+    {"name": "a", "face": "front", "x_mm": [400, 406], "efficiency": 0.4},
+    {"name": "b", "face": "$1", "x_mm": [$2], "efficiency": 0.4}
+  ],
+  "target": {"photons_per_event": 20000, "threshold_photoelectrons": 40, "detected_percent": 99}
+}
+END
 }
 
 with_side_sensors front '500.999, 504.999' > under.json
@@ -46,8 +57,8 @@ END
 
 # This bar's worst resolution is 0.341 ns, which is within sampling error of 0.289 to 0.416 ns.
 for target in 288 289 416 417; do
-  sed "s/20000/4000/; s/: 40,/: 10,/; s/: 5,/: 2,/; s/: 0.2,/: 0.$target,/" \
-    "$top/examples/timed.json" > ${target}ps.json
+  vary "$top/examples/timed.json" photons_per_event=4000 threshold_photoelectrons=10 \
+    trigger_photoelectrons=2 resolution_ns=0.$target > ${target}ps.json
 done
 
 expect 1 compare 288ps.json 289ps.json 416ps.json 417ps.json --along 2 --photons 40000 <<END
@@ -64,8 +75,16 @@ Designs tested at 2 x 3 positions with 40,000 photons each (seed 1)
 END
 
 # The film is truly the brighter, but more of its photons reach this limit.
-sed 's/0.4}/0.5}/' "$top/examples/foil.json" > foil.json
-sed '/"faces"/d; s/polished/cast/; s/"foil"/"mirror_film"/' "$top/examples/foil.json" > film.json
+vary "$top/examples/foil.json" efficiency=0.5 > foil.json
+cat > film.json <<END
+{
+  "bar": {"length_mm": 1000, "width_mm": 60, "thickness_mm": 10},
+  "plastic": {"absorption_length_mm": 2100},
+  "finish": {"surface": "cast", "wrap": "mirror_film"},
+  "sensors": [{"name": "near", "face": "left", "y_mm": [27, 33], "z_mm": [2, 8], "efficiency": 0.4}],
+  "target": {"photons_per_event": 20000, "threshold_photoelectrons": 40, "detected_percent": 99}
+}
+END
 expect 0 compare film.json foil.json --along 2 --across 1 --photons 200000 --bounce-limit 100 <<END
 Designs tested at 2 x 1 positions with 200,000 photons each (seed 1)
   design     verdict  collected  mean p.e.  dimmest p.e.  events detected  spread ns  at bounce limit

@@ -2,7 +2,7 @@
 # Runs the built program, $PROGRAM, on timed bars whose events differ across their width.
 set -eu
 top=$(dirname "$0")/..
-. "$top/test/expect"
+. "$top/test/helpers"
 
 # This square's positions fire at 0.49, 1.41 and 2.32 ns, so its events spread by 0.75 ns.
 cat > panel.json <<END
