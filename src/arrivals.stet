@@ -8,7 +8,7 @@ pub type Arrivals {
 }
 
 // `spread` is the standard deviation.
-pub data Timing { first: F64, mean: F64, spread: F64 }
+pub data Statistics { first: F64, mean: F64, spread: F64 }
 
 pub fn Arrivals.new() -> Arrivals { Arrivals {} }
 
@@ -28,7 +28,7 @@ pub fn Arrivals.merge(edit self, other: Arrivals) {
 }
 
 // Returns none if there are too few arrivals to have a spread.
-pub fn Arrivals.timing(self) -> Timing? {
+pub fn Arrivals.statistics(self) -> Statistics? {
   if @count < 2 { return none }
-  Timing { first: @first, mean: @mean, spread: (@squared_deviations / F64(@count - 1)).sqrt() }
+  Statistics { first: @first, mean: @mean, spread: (@squared_deviations / F64(@count - 1)).sqrt() }
 }

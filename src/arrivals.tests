@@ -12,11 +12,11 @@ test "merged summaries match the statistics of the whole list" (early: List<u8>,
   var arrivals = summary(times[..early.size])
   arrivals.merge(summary(times[early.size..]))
   expect arrivals.count == times.size
-  expect (arrivals.timing() is none) == (times.size < 2)
+  expect (arrivals.statistics() is none) == (times.size < 2)
 
-  timing = arrivals.timing() else return
+  found = arrivals.statistics() else return
   mean = math.sum(times) / F64(times.size)
   variance = math.sum_of(times, time => (time - mean).powi(2)) / F64(times.size - 1)
-  expect times.has(timing.first) and times.all(time => time >= timing.first)
-  expect timing.mean.is_near(mean, 1e-4) and timing.spread.is_near(variance.sqrt(), 1e-4)
+  expect times.has(found.first) and times.all(time => time >= found.first)
+  expect found.mean.is_near(mean, 1e-4) and found.spread.is_near(variance.sqrt(), 1e-4)
 }

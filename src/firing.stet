@@ -9,14 +9,19 @@ const least_timed_chance = 0.01
 pub data FiringTime { mean: F64, variance: F64 }
 
 pub data Firing {
-  sample: Size,  // the photons that this was worked out from
+  photon_count: Size,  // the photons that this was worked out from
   chance: F64,
   time: FiringTime?,
 }
 
-// Its chance is that of its own sample's signal reaching the trigger.
-pub spec fn Firing.goes_by_signal(self, launched: Size, target: Target, trigger: Count) -> Bool {
-  signal = target.signal(@sample, launched)
+// Its chance is that of its own photons' signal reaching the trigger.
+pub spec fn Firing.has_poisson_chance(
+  self,
+  launched: Size,
+  target: Target,
+  trigger: Count,
+) -> Bool {
+  signal = target.signal(@photon_count, launched)
   detection.chance_of_reaching(trigger, signal) returns _
     and identical(@chance, detection.chance_of_reaching(trigger, signal))
 }
@@ -32,24 +37,26 @@ pub fn Firing.new(
   target: Target,
   trigger: Count,
 ) -> Firing {
-  claim result.sample == old arrivals.size
-  claim result.goes_by_signal(launched, target, trigger)
+  claim result.photon_count == old arrivals.size
+  claim result.has_poisson_chance(launched, target, trigger)
 
-  sample = arrivals.size
+  photon_count = arrivals.size
   counter = Counter { launched, target, trigger }
-  chance = counter.chance_by(sample)
-  if sample < 2 or chance < least_timed_chance { return Firing { sample, chance, time: none } }
+  chance = counter.chance_by(photon_count)
+  if photon_count < 2 or chance < least_timed_chance {
+    return Firing { photon_count, chance, time: none }
+  }
 
   // A bright signal's chance is slow to add up, so this skips the photons that can't change it.
-  from = sample.partition_point(at => counter.chance_by(at + 1) == 0.0)
-  to = sample.partition_point(count => counter.chance_by(count) < 1.0)
+  from = photon_count.partition_point(at => counter.chance_by(at + 1) == 0.0)
+  to = photon_count.partition_point(count => counter.chance_by(count) < 1.0)
   parallel.sort_with(edit arrivals, (one, other) => one < other)
   fired = parallel.filled_by(to - from + 1, at => counter.chance_by(from + at) / chance)
 
   times = arrivals[from..to]
   mean = times[0] + average(times, fired, time => time - times[0])
   variance = average(times, fired, time => (time - mean).powi(2))
-  Firing { sample, chance, time: FiringTime { mean, variance } }
+  Firing { photon_count, chance, time: FiringTime { mean, variance } }
 }
 
 data Counter { launched: Size, target: Target, trigger: Count }

@@ -13,13 +13,13 @@ test "at a trigger of 1, the later of two photons only counts if the earlier gav
   found = firing([5.0, 3.0], 10, 10, 1)
   missed = (-1.0).exp()
   late = missed / (1.0 + missed)
-  expect found.sample == 2 and found.chance.is_near(1.0 - missed * missed, 1e-15)
+  expect found.photon_count == 2 and found.chance.is_near(1.0 - missed * missed, 1e-15)
   expect found.known_time().mean.is_near(3.0 + 2.0 * late, 1e-14)
   expect found.known_time().variance.is_near(4.0 * late * (1.0 - late), 1e-14)
 }
 
 test "an end with under two photons has a chance of firing, but no time" {
-  expect firing([], 10, 10, 1) == Firing { sample: 0, chance: 0.0, time: none }
+  expect firing([], 10, 10, 1) == Firing { photon_count: 0, chance: 0.0, time: none }
   lone = firing([3.0], 10, 10, 1)
   expect lone.chance.is_near(0.632, 0.001) and lone.time is none
 }
@@ -28,7 +28,8 @@ test "an end that fires in under 1% of events has no time" {
   // 1% takes a signal of 0.0100503.
   expect firing([1.0, 2.0], 5025, 1_000_000, 1).time is none
   expect firing([1.0, 2.0], 5026, 1_000_000, 1).time is not none
-  expect firing([1.0, 2.0], 10, 10, 1_000_000_000) == Firing { sample: 2, chance: 0.0, time: none }
+  expect firing([1.0, 2.0], 10, 10, 1_000_000_000)
+    == Firing { photon_count: 2, chance: 0.0, time: none }
 }
 
 test "photons that all arrive together fire the end just then" {

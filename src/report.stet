@@ -60,7 +60,7 @@ fn shown_name(candidate: Candidate) -> Text { printf.replace_control_chars(candi
 fn summary_row(candidate: Candidate) -> List<Text> {
   study = candidate.study
   total = study.survey.total()
-  widest = total.by_sensor.filter_map(sensor => sensor.timing()).max_by(times => times.spread)
+  widest = total.by_sensor.filter_map(sensor => sensor.statistics()).max_by(times => times.spread)
   [
     candidate.name,
     outcome(study),
@@ -128,7 +128,7 @@ fn arrival_times(study: Study, totals: [Tally], sensor: Size) -> Text {
   for slice, total in totals {
     arrivals = total.by_sensor[sensor]
     signal = study.design.target.signal(arrivals.count, total.launched)
-    times: List<Text> = match arrivals.timing() {
+    times: List<Text> = match arrivals.statistics() {
       some(known) => [known.first, known.mean, known.spread].map(time => time.to_fixed(2))
       none => ["-", "-", "-"]
     }

@@ -65,15 +65,12 @@ fn append_each(edit lists: [List<F64>], take more: List<List<F64>>) {
   for at, times in take more { lists[at].append(times) }
 }
 
-pub spec fn go_by_signal(ends: [Firing], launched: Size, target: Target, readout: Readout) -> Bool {
-  every end in ends {
-    end.goes_by_signal(launched, target, readout.trigger_photoelectrons)
-  }
-}
-
 pub fn Sample.firings(take self, target: Target, readout: Readout) -> List<Firing> {
-  claim result.map(firing => firing.sample) == (old self).times_by_end.map(times => times.size)
-  claim go_by_signal(result, (old self).tally.launched, target, readout)
+  claim result.map(firing => firing.photon_count)
+    == (old self).times_by_end.map(times => times.size)
+  claim every firing in result {
+    firing.has_poisson_chance((old self).tally.launched, target, readout.trigger_photoelectrons)
+  }
 
   var firings = List<Firing>()
   for times in take @times_by_end {

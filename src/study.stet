@@ -6,8 +6,8 @@ import ./detection { Target }
 import ./firing { Firing }
 import ./readout { Readout }
 import ./regions { Region }
-import ./sample { detected_at, go_by_signal }
-import ./survey { PhotonCount, Plan, Survey, counts_once }
+import ./sample { detected_at }
+import ./survey { PhotonCount, Plan, Survey, fire_by_own_light }
 import ./tally { Tally }
 import ./timing { EventTiming, percent_all_fire }
 import ./verdict { Verdict }
@@ -100,7 +100,7 @@ pub fn Study.run(design: Design, plan: Plan) -> Study uses nothing {
   var timings = List<EventTiming>(), is_poorly_timed = List<Bool>()
   if design.timing is some(readout) {
     timings = List.filled_by(plan.along, slice => {
-      slice_timing(surveyed, slice, plan, readout, design.target)
+      time_slice(surveyed, slice, plan, readout, design.target)
     })
 
     is_poorly_timed =
@@ -108,7 +108,7 @@ pub fn Study.run(design: Design, plan: Plan) -> Study uses nothing {
     prove every at, cell in surveyed.cells {
       is_poorly_timed[at / plan.across] or times_enough(cell, readout, design.target)
     } by {
-      fires_by_own_light(
+      percent_is_from_tally(
         surveyed.firings[at],
         readout.wiring.end_count,
         cell,
@@ -129,7 +129,7 @@ pub fn Study.run(design: Design, plan: Plan) -> Study uses nothing {
   }
 }
 
-fn slice_timing(
+fn time_slice(
   surveyed: Survey,
   slice: Int,
   plan: Plan,

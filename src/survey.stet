@@ -10,7 +10,7 @@ import ./firing { Firing }
 import ./geometry { Bar, Extent, Millimeters }
 import ./photon { Loss, Tracer }
 import ./readout { Readout, Wiring }
-import ./sample { Sample, detected_at, go_by_signal }
+import ./sample { Sample, detected_at }
 import ./tally { Tally }
 
 // These limits let an Int number every photon of a survey.
@@ -88,15 +88,16 @@ pub fn run_timed(detector: Detector, plan: Plan, target: Target, readout: Readou
   claim result.photons == plan.photons and result.grid == Grid(detector.layout.bar, plan)
   claim are_flashes(result.cells, 0, detector, plan, result.grid, readout.wiring)
   claim result.firings.size == result.cells.size
-  claim every cell, ends in result.firings { counts_once(ends, readout.wiring, result.cells[cell]) }
-  claim every ends in result.firings { go_by_signal(ends, plan.photons, target, readout) }
+  claim every cell, ends in result.firings {
+    fire_by_own_light(ends, result.cells[cell], target, readout)
+  }
 
   grid = Grid(detector.layout.bar, plan)
   var cells = List<Tally>(), firings = List<List<Firing>>()
   for slice in 0..plan.along {
     invariant cells.size == slice * plan.across and firings.size == cells.size
 
-    (tallies, ends) = time_slice(detector, plan, grid, slice, target, readout)
+    (tallies, ends) = flash_slice(detector, plan, grid, slice, target, readout)
     cells += tallies
     firings += ends
   }
@@ -104,7 +105,7 @@ pub fn run_timed(detector: Detector, plan: Plan, target: Target, readout: Readou
   Survey { grid, photons: plan.photons, cells, firings }
 }
 
-fn time_slice(
+fn flash_slice(
   detector: Detector,
   plan: Plan,
   grid: Grid,
@@ -115,8 +116,7 @@ fn time_slice(
   claim result.0.size == plan.across and every cell in result.0 { cell.launched == plan.photons }
   claim are_flashes(result.0, slice * plan.across, detector, plan, grid, readout.wiring)
   claim result.1.size == plan.across
-  claim every step, ends in result.1 { counts_once(ends, readout.wiring, result.0[step]) }
-  claim every ends in result.1 { go_by_signal(ends, plan.photons, target, readout) }
+  claim every step, ends in result.1 { fire_by_own_light(ends, result.0[step], target, readout) }
 
   positions = parallel.filled_by(plan.across, step => {
     sample = flash(detector, plan, grid, slice * plan.across + step, readout.wiring)
@@ -142,11 +142,19 @@ spec fn are_flashes(
 }
 
 // Each end goes by as many photons as its own sensors detected from the position, and so together
-// they go by no more than were detected from there.
-pub spec fn counts_once(ends: [Firing], wiring: Wiring, cell: Tally) -> Bool {
-  ends.size == wiring.end_count
-    and (every end, firing in ends { firing.sample == detected_at(end, wiring, cell) })
-    and ends.sum(firing => firing.sample) <= detections(cell)
+// they go by no more than were detected from there. Its chance of firing comes from that count.
+pub spec fn fire_by_own_light(
+  ends: [Firing],
+  cell: Tally,
+  target: Target,
+  readout: Readout,
+) -> Bool {
+  ends.size == readout.wiring.end_count
+    and (every at, end in ends { end.photon_count == detected_at(at, readout.wiring, cell) })
+    and ends.sum(end => end.photon_count) <= detections(cell)
+    and every end in ends {
+      end.has_poisson_chance(cell.launched, target, readout.trigger_photoelectrons)
+    }
 }
 
 // This mustn't depend on the number of cores, or sums of floats would differ between machines.

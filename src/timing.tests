@@ -1,7 +1,7 @@
 import ./firing { FiringTime }
 
 fn end(chance: F64, mean: F64, variance: F64) -> Firing {
-  Firing { sample: 100, chance, time: FiringTime { mean, variance } }
+  Firing { photon_count: 100, chance, time: FiringTime { mean, variance } }
 }
 
 fn scatter(mean_ns: F64, deviation_ns: F64) -> Scatter { Scatter { mean_ns, deviation_ns } }
@@ -18,7 +18,7 @@ test "two ends both have to fire, and each has its own jitter" {
 }
 
 test "if any end has no time, the position only has its share of events" {
-  (dark, lit) = (Firing { sample: 1, chance: 0.5, time: none }, end(1.0, 2.0, 1.0))
+  (dark, lit) = (Firing { photon_count: 1, chance: 0.5, time: none }, end(1.0, 2.0, 1.0))
   for ends in [[dark, lit], [lit, dark]] {
     expect EventTiming.of_position(ends, 1) == EventTiming { percent_timed: 50.0 }
   }
