@@ -69,7 +69,7 @@ fn timed_cube(trigger: Int, resolution_ns: Nanoseconds) -> Design {
 // How many seeds of 100 give the wrong verdict with no warning, if the target is 2% from the truth.
 fn mistimed_seeds(trigger: Int, should_pass: Bool, plan: Plan) -> Int {
   long_run = Study.run(timed_cube(trigger, 1), Plan { photons: 200_000, along: 1, across: 1 })
-  truth = long_run.timings[0].resolution_ns() else panic("the cube has a resolution")
+  truth = long_run.verdict.timing?.worst_resolution() else panic("the cube has a resolution")
   resolution_ns = Nanoseconds.from_float(truth * if should_pass { 1.02 } else { 0.98 }, :half_even)
     else panic("a resolution is small")
 

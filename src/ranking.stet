@@ -39,7 +39,7 @@ spec fn is_better(one: Study, other: Study) -> Bool {
 
 // The photoelectrons of an event at the dimmest position, times the photons launched from there.
 spec fn least_light(study: Study) -> Int {
-  study.design.target.photons_per_event * study.survey.cells[study.verdict.dimmest].detected()
+  study.design.target.photons_per_event * study.survey.cells[study.verdict.light.dimmest].detected()
 }
 
 // The places in a ranking whose design is too close to the one above it.
@@ -72,8 +72,8 @@ pub fn are_too_close(higher: Study, lower: Study) -> Bool {
 
 // The rule in README.md, with its whole-number terms on the left, where they're exact.
 spec fn fit_closeness_formula(higher: Study, lower: Study) -> Bool {
-  a = higher.survey.cells[higher.verdict.dimmest].detected()
-  b = lower.survey.cells[lower.verdict.dimmest].detected()
+  a = higher.survey.cells[higher.verdict.light.dimmest].detected()
+  b = lower.survey.cells[lower.verdict.light.dimmest].detected()
   (p, q) = (higher.design.target.photons_per_event, lower.design.target.photons_per_event)
   n = higher.plan.along * higher.plan.across
   excess = (p * a - q * b) * (p * a - q * b) - 4 * ((a + b) * p * q)

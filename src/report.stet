@@ -9,6 +9,7 @@ import ./study { Study }
 import ./survey { Plan, Ruler }
 import ./tally { Tally }
 import ./timing
+import ./verdict { TimingVerdict }
 import ./warnings
 
 const graph_width = 30
@@ -20,7 +21,7 @@ pub fn full(study: Study) -> Text uses nothing {
     sections.push(arrival_times(study, totals, sensor))
   }
 
-  if study.design.timing is some(readout) { sections.push(event_timing(study, readout)) }
+  if study.verdict.timing is some(judged) { sections.push(event_timing(study, judged)) }
   sections += [fates(study), dim_regions(study), conclusion(study)]
   sections.join("\n")
 }
@@ -32,7 +33,7 @@ pub fn comparison(candidates: [Candidate], plan: Plan) -> Text uses nothing {
       "at bounce limit",
     ],
   ]
-  is_any_timed = candidates.any(candidate => candidate.study.design.timing is not none)
+  is_any_timed = candidates.any(candidate => candidate.study.verdict.timing is not none)
   if is_any_timed { rows[0] += ["events timed", "resolution ns"] }
 
   var notes = ""
@@ -74,11 +75,12 @@ fn summary_row(candidate: Candidate) -> List<Text> {
 }
 
 fn worst_timing(study: Study) -> List<Text> {
-  readout = study.design.timing else return ["-", "-"]
-  lowest = study.timings.map(slice => slice.percent_timed).min() else panic("a grid has a slice")
+  judged = study.verdict.timing else return ["-", "-"]
+  lowest =
+    judged.slices.map(slice => slice.figures.percent_timed).min() else panic("a grid has a slice")
   [
     percent_beside(lowest, study.design.target.detected_percent),
-    resolution(study.worst_resolution(), readout),
+    resolution(judged.worst_resolution(), judged.readout),
   ]
 }
 
@@ -105,7 +107,7 @@ fn light(study: Study, totals: [Tally]) -> Text {
   for slice, total in totals {
     var row: List<Text> = [millimeters(grid.along.middle(slice)), collected(total)]
     for step, cell in study.survey.slice(slice) {
-      mark = if study.verdict.is_dim[slice * grid.across.steps + step] { "*" } else { " " }
+      mark = if study.verdict.light.is_dim[slice * grid.across.steps + step] { "*" } else { " " }
       row.push("{study.signal(cell).to_fixed(1)}{mark}")
     }
 
@@ -140,22 +142,25 @@ fn arrival_times(study: Study, totals: [Tally], sensor: Size) -> Text {
   section("Arrival times at sensor \"{name}\", in ns", unicode.format_table(rows, [Align.right; 6]))
 }
 
-fn event_timing(study: Study, readout: Readout) -> Text {
+fn event_timing(study: Study, judged: TimingVerdict) -> Text {
+  readout = judged.readout
   along = study.survey.grid.along
   sensors_x = readout.wiring.x_edges(study.design.detector.layout)
-  position_errors = timing.position_errors(study.timings, along, sensors_x)
+  position_errors =
+    timing.position_errors(judged.slices.map(slice => slice.figures), along, sensors_x)
   var rows: List<List<Text>> = [
     ["x mm", "events timed", "time ns", "resolution ns", "difference ns", "position mm"],
   ]
-  for slice, figures in study.timings {
+  for at, slice in judged.slices {
+    figures = slice.figures
     rows.push([
-      millimeters(along.middle(slice)),
+      millimeters(along.middle(at)),
       percent_beside(figures.percent_timed, study.design.target.detected_percent),
       nanoseconds(figures.time?.mean_ns),
       resolution(figures.resolution_ns(), readout),
       nanoseconds(figures.difference?.mean_ns),
-      position_errors[slice]?.to_fixed(1) else "-",
-      if study.verdict.is_poorly_timed[slice] { "*" } else { "" },
+      position_errors[at]?.to_fixed(1) else "-",
+      if slice.is_poor { "*" } else { "" },
     ])
   }
 
@@ -224,7 +229,7 @@ fn stretch(run: Run, ruler: Ruler) -> Text {
 
 fn conclusion(study: Study) -> Text {
   target = study.design.target
-  (x, y) = study.survey.grid.position(study.verdict.dimmest)
+  (x, y) = study.survey.grid.position(study.verdict.light.dimmest)
   dimmest = study.dimmest()
   section(
     outcome(study),
@@ -238,10 +243,9 @@ fn conclusion(study: Study) -> Text {
 }
 
 fn timing_conclusion(study: Study) -> Text {
-  readout = study.design.timing else return ""
-  marks = study.verdict.is_poorly_timed
-  "The timing target is {readout.resolution_ns.text().without_trailing_zeros()} ns."
-    + " Poorly timed slices: {marks.count(is_poor => is_poor)} of {marks.size}.\n"
+  judged = study.verdict.timing else return ""
+  "The timing target is {judged.readout.resolution_ns.text().without_trailing_zeros()} ns."
+    + " Poorly timed slices: {judged.slices.count(slice => slice.is_poor)} of {judged.slices.size}.\n"
 }
 
 fn outcome(study: Study) -> Str {

@@ -7,16 +7,15 @@ import ./firing { Firing }
 import ./readout { Readout }
 import ./regions { Region }
 import ./sample { detected_at }
-import ./survey { PhotonCount, Plan, Survey, fire_by_own_light }
+import ./survey { PhotonCount, Plan, Survey, TimedSurvey, fire_by_own_light }
 import ./tally { Tally }
 import ./timing { EventTiming, percent_all_fire }
-import ./verdict { Verdict }
+import ./verdict { TimingVerdict, Verdict }
 
 pub type Study {
   pub readonly design: Design,
   pub readonly plan: Plan,
   pub readonly survey: Survey,
-  pub readonly timings: List<EventTiming>,  // for each slice, if the design is timed
   pub readonly verdict: Verdict,
 }
   // The survey is the one that the plan asks for, and it spans the design's bar.
@@ -25,22 +24,23 @@ pub type Study {
   claim @survey.grid.along.extent == @design.detector.layout.bar.length_mm
   claim @survey.grid.across.extent == @design.detector.layout.bar.width_mm
 
-  // A design passes exactly when every position that was surveyed meets its target, and no slice
-  // is poorly timed.
-  claim @verdict.has_enough_light() == every cell in @survey.cells { meets(@design.target, cell) }
-  claim @verdict.passes == (@verdict.has_enough_light() and not @verdict.is_poorly_timed.has(true))
+  // A design has enough light exactly when every position that was surveyed meets its target.
+  claim @verdict.light.passes() == every cell in @survey.cells { meets(@design.target, cell) }
 
   // A position is marked as dim exactly when its own photons miss the target.
-  claim @verdict.is_dim.size == @survey.cells.size
-  claim every at, cell in @survey.cells { @verdict.is_dim[at] == not meets(@design.target, cell) }
+  claim @verdict.light.is_dim.size == @survey.cells.size
+  claim every at, cell in @survey.cells {
+    @verdict.light.is_dim[at] == not meets(@design.target, cell)
+  }
 
   // Every slice of a timed design is judged, and is marked exactly when its own figures fall short.
-  claim @timings.size == if @design.timing is none { 0 } else { @plan.along }
-  claim @verdict.is_poorly_timed.size == @timings.size
-  claim if @design.timing is some(readout) {
-    every at, slice in @timings {
-      @verdict.is_poorly_timed[at] == not is_well_timed(slice, readout, @design.target)
-    }
+  claim (@verdict.timing is none) == (@design.timing is none)
+  claim if @design.timing is some(readout) and @verdict.timing is some(judged) {
+    identical(judged.readout, readout)
+      and judged.slices.size == @plan.along
+      and every slice in judged.slices {
+        slice.is_poor == not is_well_timed(slice.figures, readout, @design.target)
+      }
   }
 
   // A timed design never passes while any position's own light times too few of its events.
@@ -49,9 +49,10 @@ pub type Study {
   }
 
   // No position is dimmer than the one that's named, and none before it is as dim.
-  claim @verdict.dimmest < @survey.cells.size
+  claim @verdict.light.dimmest < @survey.cells.size
   claim every at, cell in @survey.cells {
-    @survey.cells[@verdict.dimmest].detected() + Int(at < @verdict.dimmest) <= cell.detected()
+    @survey.cells[@verdict.light.dimmest].detected() + Int(at < @verdict.light.dimmest)
+      <= cell.detected()
   }
 
 // Whether enough of the events at a position are detected.
@@ -92,45 +93,44 @@ pub fn least_photons(design: Design) -> PhotonCount {
 pub fn Study.run(design: Design, plan: Plan) -> Study uses nothing {
   claim identical(result.design, design) and result.plan == plan
 
-  surveyed = match design.timing {
-    some(readout) => survey.run_timed(design.detector, plan, design.target, readout)
-    none => survey.run(design.detector, plan)
-  }
-
-  var timings = List<EventTiming>(), is_poorly_timed = List<Bool>()
-  if design.timing is some(readout) {
-    timings = List.filled_by(plan.along, slice => {
-      time_slice(surveyed, slice, plan, readout, design.target)
-    })
-
-    is_poorly_timed =
-      timings.map(slice => not slice.meets(readout.resolution_ns, design.target.detected_percent))
-    prove every at, cell in surveyed.cells {
-      is_poorly_timed[at / plan.across] or times_enough(cell, readout, design.target)
-    } by {
-      percent_is_from_tally(
-        surveyed.firings[at],
-        readout.wiring.end_count,
-        cell,
-        readout,
-        design.target,
-      )
-      prove 0 <= at / plan.across < plan.along
+  (surveyed, timing_verdict): (Survey, TimingVerdict?) = match design.timing {
+    none => (survey.run(design.detector, plan), none)
+    some(readout) => {
+      timed = survey.run_timed(design.detector, plan, design.target, readout)
+      judged = judge_slices(timed, plan, readout, design.target)
+      (take timed.light, judged)
     }
   }
 
   detected = surveyed.cells.map(cell => cell.detected())
-  Study {
-    design,
-    plan,
-    survey: surveyed,
-    timings,
-    verdict: verdict.judge(detected, plan.photons, design.target, is_poorly_timed),
+  light_verdict = verdict.judge_light(detected, plan.photons, design.target)
+  Study { design, plan, survey: surveyed, verdict: Verdict(light_verdict, timing_verdict) }
+}
+
+fn judge_slices(timed: TimedSurvey, plan: Plan, readout: Readout, target: Target) -> TimingVerdict {
+  proved require timed.firings.size == timed.light.cells.size == plan.along * plan.across
+  proved require every at, ends in timed.firings {
+    fire_by_own_light(ends, timed.light.cells[at], target, readout)
   }
+
+  claim if result.passes() {
+    every cell in timed.light.cells { times_enough(cell, readout, target) }
+  }
+
+  slices = List.filled_by(plan.along, slice => time_slice(timed, slice, plan, readout, target))
+  judged = verdict.judge_timing(slices, readout, target)
+  prove every at, cell in timed.light.cells {
+    judged.slices[at / plan.across].is_poor or times_enough(cell, readout, target)
+  } by {
+    percent_is_from_tally(timed.firings[at], readout.wiring.end_count, cell, readout, target)
+    prove 0 <= at / plan.across < plan.along
+  }
+
+  judged
 }
 
 fn time_slice(
-  surveyed: Survey,
+  timed: TimedSurvey,
   slice: Int,
   plan: Plan,
   readout: Readout,
@@ -138,11 +138,11 @@ fn time_slice(
 ) -> EventTiming {
   claim if result.percent_timed >= target.detected_percent {
     every cell in slice * plan.across..(slice + 1) * plan.across {
-      percent_all_fire(surveyed.firings[cell]) >= target.detected_percent
+      percent_all_fire(timed.firings[cell]) >= target.detected_percent
     }
   }
 
-  firings = surveyed.firings[slice * plan.across..(slice + 1) * plan.across]
+  firings = timed.firings[slice * plan.across..(slice + 1) * plan.across]
   positions = firings.map(ends => EventTiming.of_position(ends, readout.jitter_ns))
   EventTiming.of_slice(positions, plan.events(target))
 }
@@ -152,8 +152,8 @@ pub proof fn timing_changes_no_light(design: Design, plan: Plan) {
   claim if Study.run(design, plan) returns timed
       and Study.run(Design { ..design, timing: none }, plan) returns plain {
     identical(timed.survey.cells, plain.survey.cells)
-      and timed.verdict.is_dim == plain.verdict.is_dim
-      and timed.verdict.dimmest == plain.verdict.dimmest
+      and timed.verdict.light.is_dim == plain.verdict.light.is_dim
+      and timed.verdict.light.dimmest == plain.verdict.light.dimmest
   }
 
   if design.timing is some(readout) {
@@ -171,15 +171,9 @@ pub fn Study.percent_detected(self, cell: Tally) -> F64 {
 }
 
 pub fn Study.dimmest(self) -> read Tally {
-  claim identical(result, @survey.cells[@verdict.dimmest])
+  claim identical(result, @survey.cells[@verdict.light.dimmest])
 
-  @survey.cells[@verdict.dimmest]
-}
-
-// Returns none if any slice has no resolution, or the design isn't timed.
-pub fn Study.worst_resolution(self) -> F64? {
-  resolutions = @timings.filter_map(slice => slice.resolution_ns())
-  if resolutions.size == @timings.size { resolutions.max() } else { none }
+  @survey.cells[@verdict.light.dimmest]
 }
 
 pub fn Study.dim_regions(self) -> List<Region> {
@@ -196,8 +190,8 @@ pub fn Study.dim_regions(self) -> List<Region> {
   }
 
   // A builder is never told that a design fails without being told where.
-  claim result.is_empty() == @verdict.has_enough_light()
-  claim @verdict.passes == (result.is_empty() and not @verdict.is_poorly_timed.has(true))
+  claim result.is_empty() == @verdict.light.passes()
+  claim @verdict.passes == (result.is_empty() and not @verdict.has_poor_slice())
 
-  regions.find(@verdict.is_dim, @plan.along, @plan.across)
+  regions.find(@verdict.light.is_dim, @plan.along, @plan.across)
 }

@@ -65,7 +65,6 @@ pub type Survey {
   pub readonly grid: Grid,
   pub readonly photons: PhotonCount,
   pub readonly cells: List<Tally>,
-  pub readonly firings: List<List<Firing>> = [],  // each cell's ends, if the design is timed
 }
   // No position is skipped, and none of its photons is dropped or counted twice.
   claim @cells.size == @grid.along.steps * @grid.across.steps
@@ -83,13 +82,17 @@ pub fn run(detector: Detector, plan: Plan) -> Survey {
   Survey { grid, photons: plan.photons, cells }
 }
 
+// The same survey as an untimed design's, with how each cell's ends fire.
+pub data TimedSurvey { light: Survey, firings: List<List<Firing>> }
+
 // This takes the slices in turn, so that it only ever holds one slice's arrival times.
-pub fn run_timed(detector: Detector, plan: Plan, target: Target, readout: Readout) -> Survey {
-  claim result.photons == plan.photons and result.grid == Grid(detector.layout.bar, plan)
-  claim are_flashes(result.cells, 0, detector, plan, result.grid, readout.wiring)
-  claim result.firings.size == result.cells.size
+pub fn run_timed(detector: Detector, plan: Plan, target: Target, readout: Readout) -> TimedSurvey {
+  claim result.light.photons == plan.photons
+    and result.light.grid == Grid(detector.layout.bar, plan)
+  claim are_flashes(result.light.cells, 0, detector, plan, result.light.grid, readout.wiring)
+  claim result.firings.size == result.light.cells.size
   claim every cell, ends in result.firings {
-    fire_by_own_light(ends, result.cells[cell], target, readout)
+    fire_by_own_light(ends, result.light.cells[cell], target, readout)
   }
 
   grid = Grid(detector.layout.bar, plan)
@@ -102,7 +105,7 @@ pub fn run_timed(detector: Detector, plan: Plan, target: Target, readout: Readou
     firings += ends
   }
 
-  Survey { grid, photons: plan.photons, cells, firings }
+  TimedSurvey { light: Survey { grid, photons: plan.photons, cells }, firings }
 }
 
 fn flash_slice(

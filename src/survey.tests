@@ -73,7 +73,7 @@ fn readout(ends: [List<Text>]) -> Readout {
 test "timing changes no position's tally" (photons: Dozens, along: Few, across: Few, seed: Int) {
   plan = Plan { photons: 4 * photons, along, across, bounce_limit: 20, seed }
   timed = run_timed(two_ended(), plan, target, readout(any_ends()))
-  expect Survey { ..timed, firings: [] } == run(two_ended(), plan)
+  expect timed.light == run(two_ended(), plan)
 }
 
 test "an end fires by its own sensors' photons from the position, each taken once" (

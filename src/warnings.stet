@@ -49,7 +49,7 @@ fn about_bounce_limit(study: Study) -> Warning? {
 
 // The photons at the bounce limit may make up the whole shortfall, or the part that luck can't.
 fn could_make_up_shortfall(study: Study) -> Bool {
-  if study.verdict.has_enough_light() { return false }
+  if study.verdict.light.passes() { return false }
 
   (plan, target) = (study.plan, study.design.target)
   at_best = study.survey.cells.map(cell => Size(cell.detected() + cell.at_bounce_limit))
@@ -61,7 +61,7 @@ fn could_make_up_shortfall(study: Study) -> Bool {
 }
 
 fn about_grid(study: Study) -> Warning? {
-  if not study.verdict.has_enough_light() { return none }
+  if not study.verdict.light.passes() { return none }
   if is_grid_coarse(study.design.detector.layout, study.plan.along) { :coarse_grid } else { none }
 }
 
@@ -96,14 +96,14 @@ fn is_grid_coarse(layout: Layout, along: Divisions) -> Bool {
 const smooth_timing_events = 30
 
 fn about_timing(study: Study) -> Warning? {
-  readout = try study.design.timing
+  timing = try study.verdict.timing
   (plan, target) = (study.plan, study.design.target)
   if plan.photons * plan.across < smooth_timing_events * target.photons_per_event {
     return :rough_timing
   }
 
-  worst = try study.worst_resolution()
-  wanted = F64(readout.resolution_ns)
+  worst = try timing.worst_resolution()
+  wanted = F64(timing.readout.resolution_ns)
   error = wanted / (plan.events(target) * F64(plan.across)).sqrt()
   if (worst - wanted).abs() < error { :close_resolution } else { none }
 }

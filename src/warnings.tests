@@ -139,7 +139,7 @@ test "the exact chance of a wrong verdict that isn't a close call is under 1 in 
   var chance = (1.0 - share).powi(photons), sure_failure = 0.0, sure_pass = 0.0
   for count in 0..=photons {
     if chance > 1e-30 and not is_close_call(count, plan, modest_target) {
-      if verdict.judge([count], photons, modest_target).passes {
+      if verdict.judge_light([count], photons, modest_target).passes() {
         sure_pass += chance
       } else {
         sure_failure += chance
@@ -279,7 +279,8 @@ test "timing is called rough, or else close if the worst resolution is near its 
   seed: Int,
 ) {
   plan = Plan { photons: 12 * dozens, along, across, seed }
-  reached = Study.run(timed_guide(trigger, 1.0), plan).timings.map(slice => slice.resolution_ns())
+  timing = Study.run(timed_guide(trigger, 1.0), plan).verdict.timing else panic("it's timed")
+  reached = timing.slices.map(slice => slice.figures.resolution_ns())
   worst = reached.filter_map(figure => figure).max() else 1.0
   error = 1.0 / (F64(plan.photons) / 7.0 * F64(across)).sqrt()
 

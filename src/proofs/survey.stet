@@ -9,12 +9,14 @@ pub proof fn timing_changes_no_tally(
 ) {
   claim if run_timed(detector, plan, target, readout) returns timed
       and run(detector, plan) returns plain {
-    identical(timed.cells, plain.cells)
+    identical(timed.light.cells, plain.cells)
   }
 
   if run_timed(detector, plan, target, readout) returns timed
       and run(detector, plan) returns plain {
-    prove every cell in 0..plain.cells.size { identical(timed.cells[cell], plain.cells[cell]) } by {
+    prove every cell in 0..plain.cells.size {
+      identical(timed.light.cells[cell], plain.cells[cell])
+    } by {
       flashes_agree(detector, plan, plain.grid, cell, readout.wiring)
     }
   }
