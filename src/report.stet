@@ -8,7 +8,6 @@ import ./regions { Run }
 import ./study { Study }
 import ./survey { Plan, Ruler }
 import ./tally { Tally }
-import ./timing
 import ./verdict { TimingVerdict }
 import ./warnings
 
@@ -61,7 +60,6 @@ fn shown_name(candidate: Candidate) -> Text { printf.replace_control_chars(candi
 fn summary_row(candidate: Candidate) -> List<Text> {
   study = candidate.study
   total = study.survey.total()
-  widest = total.by_sensor.filter_map(sensor => sensor.statistics()).max_by(times => times.spread)
   [
     candidate.name,
     outcome(study),
@@ -69,17 +67,15 @@ fn summary_row(candidate: Candidate) -> List<Text> {
     study.signal(total).to_fixed(1),
     study.signal(study.dimmest()).to_fixed(1),
     events_detected(study, study.dimmest()),
-    widest?.spread.to_fixed(2) else "-",
+    total.widest_spread()?.to_fixed(2) else "-",
     "{total.at_bounce_limit}",
   ]
 }
 
 fn worst_timing(study: Study) -> List<Text> {
   judged = study.verdict.timing else return ["-", "-"]
-  lowest =
-    judged.slices.map(slice => slice.figures.percent_timed).min() else panic("a grid has a slice")
   [
-    percent_beside(lowest, study.design.target.detected_percent),
+    percent_beside(judged.lowest_percent_timed(), study.design.target.detected_percent),
     resolution(judged.worst_resolution(), judged.readout),
   ]
 }
@@ -95,9 +91,7 @@ fn coverage(plan: Plan) -> Text {
   "tested at {plan.along} x {plan.across} positions with {photons} each (seed {plan.seed})"
 }
 
-fn collected(total: Tally) -> Text {
-  share(total.detected() + total.lost(:missed_by_sensor), total)
-}
+fn collected(total: Tally) -> Text { share(total.collected(), total) }
 
 fn light(study: Study, totals: [Tally]) -> Text {
   grid = study.survey.grid
@@ -129,7 +123,7 @@ fn arrival_times(study: Study, totals: [Tally], sensor: Size) -> Text {
   var rows: List<List<Text>> = [["x mm", "photoelectrons", "sample", "first", "mean", "spread"]]
   for slice, total in totals {
     arrivals = total.by_sensor[sensor]
-    signal = study.design.target.signal(arrivals.count, total.launched)
+    signal = study.signal_at(sensor, total)
     times: List<Text> = match arrivals.statistics() {
       some(known) => [known.first, known.mean, known.spread].map(time => time.to_fixed(2))
       none => ["-", "-", "-"]
@@ -145,9 +139,7 @@ fn arrival_times(study: Study, totals: [Tally], sensor: Size) -> Text {
 fn event_timing(study: Study, judged: TimingVerdict) -> Text {
   readout = judged.readout
   along = study.survey.grid.along
-  sensors_x = readout.wiring.x_edges(study.design.detector.layout)
-  position_errors =
-    timing.position_errors(judged.slices.map(slice => slice.figures), along, sensors_x)
+  position_errors = study.position_errors(judged)
   var rows: List<List<Text>> = [
     ["x mm", "events timed", "time ns", "resolution ns", "difference ns", "position mm"],
   ]
@@ -209,9 +201,7 @@ fn dim_regions(study: Study) -> Text {
 
   var rows: List<List<Text>> = [["x mm", "y mm", "fewest photoelectrons", "events detected"]]
   for region in found {
-    cell = region.cells(grid.across.steps).min_by(at => study.survey.cells[at].detected())
-      else panic("a region has a cell")
-    dimmest = study.survey.cells[cell]
+    dimmest = study.dimmest_in(region)
     rows.push([
       stretch(region.along, grid.along),
       stretch(region.across, grid.across),
@@ -245,7 +235,7 @@ fn conclusion(study: Study) -> Text {
 fn timing_conclusion(study: Study) -> Text {
   judged = study.verdict.timing else return ""
   "The timing target is {judged.readout.resolution_ns.text().without_trailing_zeros()} ns."
-    + " Poorly timed slices: {judged.slices.count(slice => slice.is_poor)} of {judged.slices.size}.\n"
+    + " Poorly timed slices: {judged.poor_count()} of {judged.slices.size}.\n"
 }
 
 fn outcome(study: Study) -> Str {

@@ -166,6 +166,10 @@ pub fn Study.signal(self, tally: Tally) -> F64 {
   @design.target.signal(tally.detected(), tally.launched)
 }
 
+pub fn Study.signal_at(self, sensor: Size, tally: Tally) -> F64 {
+  @design.target.signal(tally.by_sensor[sensor].count, tally.launched)
+}
+
 pub fn Study.percent_detected(self, cell: Tally) -> F64 {
   @design.target.percent_detected_at(@signal(cell))
 }
@@ -194,4 +198,19 @@ pub fn Study.dim_regions(self) -> List<Region> {
   claim @verdict.passes == (result.is_empty() and not @verdict.has_poor_slice())
 
   regions.find(@verdict.light.is_dim, @plan.along, @plan.across)
+}
+
+pub fn Study.dimmest_in(self, region: Region) -> read Tally {
+  cell = region.cells(@plan.across).min_by(at => @survey.cells[at].detected())
+    else panic("a region has a cell")
+  @survey.cells[cell]
+}
+
+// How well each slice's difference locates a particle, in millimeters.
+pub fn Study.position_errors(self, judged: TimingVerdict) -> List<F64?> {
+  timing.position_errors(
+    judged.slices.map(slice => slice.figures),
+    @survey.grid.along,
+    judged.readout.wiring.x_edges(@design.detector.layout),
+  )
 }

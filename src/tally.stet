@@ -19,7 +19,15 @@ pub fn Tally.new(sensor_count: Size) -> Tally {
 
 pub fn Tally.detected(self) -> Size { @by_sensor.sum(sensor => sensor.count) }
 
+// The photons that entered a sensor, whether or not they made a photoelectron.
+pub fn Tally.collected(self) -> Size { @detected() + @lost(:missed_by_sensor) }
+
 pub fn Tally.lost(self, loss: Loss) -> Size { @losses[Int(loss)] }
+
+// The spread of arrival times at the sensor where it's widest, or none if no sensor has one.
+pub fn Tally.widest_spread(self) -> F64? {
+  @by_sensor.filter_map(sensor => sensor.statistics()?.spread).max()
+}
 
 pub fn Tally.record(edit self, fate: Fate) {
   claim @launched == old @launched + 1

@@ -74,6 +74,12 @@ pub fn judge_timing(slices: [EventTiming], readout: Readout, target: Target) -> 
 
 pub fn TimingVerdict.passes(self) -> Bool { not @slices.any(slice => slice.is_poor) }
 
+pub fn TimingVerdict.poor_count(self) -> Size { @slices.count(slice => slice.is_poor) }
+
+pub fn TimingVerdict.lowest_percent_timed(self) -> F64 {
+  @slices.map(slice => slice.figures.percent_timed).min() else panic("a grid has a slice")
+}
+
 // Returns none if any slice has no resolution.
 pub fn TimingVerdict.worst_resolution(self) -> F64? {
   resolutions = @slices.filter_map(slice => slice.figures.resolution_ns())
