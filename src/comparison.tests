@@ -11,7 +11,7 @@ import ./testing/fates { all_fates, count_of, hits, times_at }
 import ./testing/printed
 import ./testing/sizes { Dozens, Few }
 import ./testing/small_runs {
-  SmallRun, darkest, detection_figures, entered, is_dim, photoelectrons, spread,
+  SmallRun, darkest, detection_figures, entered, is_dim, signal_of, spread,
 }
 import ./testing/words { luck_warning, shortfall_warning, too_close }
 
@@ -23,7 +23,7 @@ test "a comparison's row sums up the whole bar" (run: SmallRun) {
   output = report.comparison([Candidate { name: "bar", study: run.study() }], run.plan())
   expect printed.section(output, "Designs")[..2] == [
     "design verdict collected mean p.e. dimmest p.e. events detected spread ns at bounce limit",
-    "bar {verdict} {entered(fates)} {photoelectrons(hits(fates), fates)}"
+    "bar {verdict} {entered(fates)} {signal_of(hits(fates), fates)}"
       + " {detection_figures(worst)} {widest?.to_fixed(2) else "-"} {count_of(fates, :at_bounce_limit)}",
   ]
 }

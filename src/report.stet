@@ -1,9 +1,12 @@
 // Writes studies out for the builder: one in full, or several side by side.
 import printf
 import unicode { Align }
+import ./formats {
+  arrival_time, coverage, event_time, events_detected, millimeters, missing, outcome,
+  percent_beside, photoelectrons, position_error, resolution_beside, section, share,
+}
 import ./photon { Loss }
 import ./ranking { Candidate, close_places, ranked }
-import ./readout { Readout }
 import ./regions { Run }
 import ./study { Study }
 import ./survey { Plan, Ruler }
@@ -63,20 +66,20 @@ fn summary_row(candidate: Candidate) -> List<Text> {
   [
     candidate.name,
     outcome(study),
-    collected(total),
-    study.signal(total).to_fixed(1),
-    study.signal(study.dimmest()).to_fixed(1),
+    share(total.collected(), total),
+    photoelectrons(study.signal(total)),
+    photoelectrons(study.signal(study.dimmest())),
     events_detected(study, study.dimmest()),
-    total.widest_spread()?.to_fixed(2) else "-",
+    arrival_time(total.widest_spread()),
     "{total.at_bounce_limit}",
   ]
 }
 
 fn worst_timing(study: Study) -> List<Text> {
-  judged = study.verdict.timing else return ["-", "-"]
+  judged = study.verdict.timing else return [missing, missing]
   [
     percent_beside(judged.lowest_percent_timed(), study.design.target.detected_percent),
-    resolution(judged.worst_resolution(), judged.readout),
+    resolution_beside(judged.worst_resolution(), judged.readout.resolution_ns),
   ]
 }
 
@@ -86,23 +89,16 @@ fn heading(study: Study) -> Text {
   "A {size.join(" x ")} mm bar, {coverage(study.plan)}\n"
 }
 
-fn coverage(plan: Plan) -> Text {
-  photons = plan.photons.with_noun("photon", "photons")
-  "tested at {plan.along} x {plan.across} positions with {photons} each (seed {plan.seed})"
-}
-
-fn collected(total: Tally) -> Text { share(total.collected(), total) }
-
 fn light(study: Study, totals: [Tally]) -> Text {
   grid = study.survey.grid
   brightest = totals.map(total => total.detected()).max() else panic("a grid has a slice")
   places = List.filled_by(grid.across.steps, step => "y={millimeters(grid.across.middle(step))} ")
   var rows: List<List<Text>> = [["x mm", "collected"] + places]
   for slice, total in totals {
-    var row: List<Text> = [millimeters(grid.along.middle(slice)), collected(total)]
+    var row: List<Text> = [millimeters(grid.along.middle(slice)), share(total.collected(), total)]
     for step, cell in study.survey.slice(slice) {
       mark = if study.verdict.light.is_dim[slice * grid.across.steps + step] { "*" } else { " " }
-      row.push("{study.signal(cell).to_fixed(1)}{mark}")
+      row.push("{photoelectrons(study.signal(cell))}{mark}")
     }
 
     if brightest > 0 {
@@ -123,13 +119,15 @@ fn arrival_times(study: Study, totals: [Tally], sensor: Size) -> Text {
   var rows: List<List<Text>> = [["x mm", "photoelectrons", "sample", "first", "mean", "spread"]]
   for slice, total in totals {
     arrivals = total.by_sensor[sensor]
-    signal = study.signal_at(sensor, total)
-    times: List<Text> = match arrivals.statistics() {
-      some(known) => [known.first, known.mean, known.spread].map(time => time.to_fixed(2))
-      none => ["-", "-", "-"]
-    }
-
-    rows.push([millimeters(along.middle(slice)), signal.to_fixed(1), "{arrivals.count}"] + times)
+    known = arrivals.statistics()
+    rows.push([
+      millimeters(along.middle(slice)),
+      photoelectrons(study.signal_at(sensor, total)),
+      "{arrivals.count}",
+      arrival_time(known?.first),
+      arrival_time(known?.mean),
+      arrival_time(known?.spread),
+    ])
   }
 
   name = printf.replace_control_chars(study.design.detector.layout.sensors[sensor].name)
@@ -148,10 +146,10 @@ fn event_timing(study: Study, judged: TimingVerdict) -> Text {
     rows.push([
       millimeters(along.middle(at)),
       percent_beside(figures.percent_timed, study.design.target.detected_percent),
-      nanoseconds(figures.time?.mean_ns),
-      resolution(figures.resolution_ns(), readout),
-      nanoseconds(figures.difference?.mean_ns),
-      position_errors[at]?.to_fixed(1) else "-",
+      event_time(figures.time?.mean_ns),
+      resolution_beside(figures.resolution_ns(), readout.resolution_ns),
+      event_time(figures.difference?.mean_ns),
+      position_error(position_errors[at]),
       if slice.is_poor { "*" } else { "" },
     ])
   }
@@ -160,15 +158,6 @@ fn event_timing(study: Study, judged: TimingVerdict) -> Text {
     "Event timing at a trigger of {readout.trigger_photoelectrons} (* is poorly timed)",
     unicode.format_table(rows, [Align.right; 6]),
   )
-}
-
-fn nanoseconds(time: F64?) -> Text { time?.round_to(3).to_fixed(3) else "-" }
-
-expect nanoseconds(-0.0004) == "0.000"
-
-fn resolution(reached: F64?, readout: Readout) -> Text {
-  figure = reached else return "-"
-  on_its_side(figure, 3, shown => shown <= F64(readout.resolution_ns))
 }
 
 table describe(loss: Loss) -> Str {
@@ -205,7 +194,7 @@ fn dim_regions(study: Study) -> Text {
     rows.push([
       stretch(region.along, grid.along),
       stretch(region.across, grid.across),
-      study.signal(dimmest).to_fixed(1),
+      photoelectrons(study.signal(dimmest)),
       events_detected(study, dimmest),
     ])
   }
@@ -224,9 +213,9 @@ fn conclusion(study: Study) -> Text {
   section(
     outcome(study),
     "The target is to detect {target.detected_percent}% of events at a threshold of"
-      + " {target.threshold_photoelectrons}, which takes {target.needed_signal().to_fixed(1)} photoelectrons on average.\n"
+      + " {target.threshold_photoelectrons}, which takes {photoelectrons(target.needed_signal())} photoelectrons on average.\n"
       + "The dimmest position, x={millimeters(x)} y={millimeters(y)} mm,"
-      + " gives {study.signal(dimmest).to_fixed(1)} and detects {events_detected(study, dimmest)}.\n"
+      + " gives {photoelectrons(study.signal(dimmest))} and detects {events_detected(study, dimmest)}.\n"
       + timing_conclusion(study)
       + warnings.of(study).map(warning => warning.message).join("\n"),
   )
@@ -236,40 +225,4 @@ fn timing_conclusion(study: Study) -> Text {
   judged = study.verdict.timing else return ""
   "The timing target is {judged.readout.resolution_ns.text().without_trailing_zeros()} ns."
     + " Poorly timed slices: {judged.poor_count()} of {judged.slices.size}.\n"
-}
-
-fn outcome(study: Study) -> Str {
-  if study.verdict.passes { "PASS" } else { "FAIL" }
-}
-
-fn events_detected(study: Study, cell: Tally) -> Text {
-  percent_beside(study.percent_detected(cell), study.design.target.detected_percent)
-}
-
-// Shows more places than usual if rounding would put the figure on the wrong side of its target.
-fn on_its_side(figure: F64, usual_places: Size, meets: fn(F64) -> Bool) -> Text {
-  for places in usual_places..=12 {
-    rounded = figure.round_to(places)
-    if meets(rounded) == meets(figure) { return rounded.to_fixed(places) }
-  }
-
-  "{figure}"
-}
-
-fn percent_beside(percent: F64, target: F64) -> Text {
-  on_its_side(percent, 2, shown => shown >= target) + "%"
-}
-
-expect percent_beside(98.9996, 99.0) == "98.9996%"
-expect percent_beside(99.9941, 99.994) == "99.994%"
-expect percent_beside(99.5, 99.0) == "99.50%"
-
-fn share(count: Int, total: Tally) -> Text {
-  "{(100.0 * F64(count) / F64(total.launched)).to_fixed(2)}%"
-}
-
-fn millimeters(length: F64) -> Text { length.to_fixed(3).without_trailing_zeros() }
-
-fn section(title: Str, body: Str) -> Text {
-  "{title}\n" + body.lines().map(line => "  {line.trim_end()}\n").join("")
 }

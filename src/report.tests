@@ -6,7 +6,7 @@ import ./testing/drafts { blind, finish, ideal, leaky, lopsided }
 import ./testing/fates { all_fates, count_of, hits, times_at }
 import ./testing/printed
 import ./testing/small_runs {
-  SmallRun, darkest, detection_figures, entered, is_dim, mean, percent_of, photoelectrons, spread,
+  SmallRun, darkest, detection_figures, entered, is_dim, mean, percent_of, signal_of, spread,
 }
 
 // Drawn runs, whose figures are worked out again from a plain list of each photon's fate
@@ -22,9 +22,8 @@ test "the light along the bar is each position's own" (run: SmallRun) {
   var rows: List<Text> = ["x mm collected {places.join(" ")}"]
   for slice in flashes.chunks(run.across) {
     fates = all_fates(slice)
-    cells = slice.map(
-      flash => photoelectrons(hits(flash.fates), flash.fates) + "*".repeat(Int(is_dim(flash)))
-    )
+    cells =
+      slice.map(flash => signal_of(hits(flash.fates), flash.fates) + "*".repeat(Int(is_dim(flash))))
     graph = if brightest == 0 { "" } else { "#".repeat((30 * hits(fates)).ceil_div(brightest)) }
     rows.push("{slice[0].x} {entered(fates)} {cells.join(" ")} {graph}".trim_end())
   }
@@ -44,7 +43,7 @@ test "each sensor's table has only that sensor's photons" (run: SmallRun) {
         none => "- - -"
       }
 
-      rows.push("{slice[0].x} {photoelectrons(times.size, fates)} {times.size} {figures}")
+      rows.push("{slice[0].x} {signal_of(times.size, fates)} {times.size} {figures}")
     }
 
     expect report_lines(run, "Arrival times at sensor \"{name}\"") == rows

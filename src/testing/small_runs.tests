@@ -18,7 +18,7 @@ pub fn SmallRun.study(self) -> Study { Study.run(lopsided().design(), @plan()) }
 
 pub fn SmallRun.flashes(self) -> List<Flash> { traced(lopsided().design().detector, @plan()) }
 
-pub fn photoelectrons(count: Int, fates: [Fate]) -> Text {
+pub fn signal_of(count: Int, fates: [Fate]) -> Text {
   (10.0 * F64(count) / F64(fates.size)).to_fixed(1)
 }
 
@@ -39,7 +39,7 @@ pub fn is_dim(flash: Flash) -> Bool { percent_seen(flash) < 90.0 }
 
 // Its photoelectrons, and the share of its events that are detected.
 pub fn detection_figures(flash: Flash) -> Text {
-  "{photoelectrons(hits(flash.fates), flash.fates)} {percent_seen(flash).to_fixed(2)}%"
+  "{signal_of(hits(flash.fates), flash.fates)} {percent_seen(flash).to_fixed(2)}%"
 }
 
 pub fn darkest(flashes: [Flash]) -> Flash {
