@@ -2,10 +2,6 @@
 import server/scenarios { CommandResult, run_command }
 import ./design { Design }
 import ./main { with_tool, write_design }
-import ./ranking { Candidate }
-import ./report
-import ./study { Study }
-import ./survey { Plan }
 import ./testing/drafts { cube, leaky, lopsided, target }
 import ./testing/fates { all_fates, count_of, hits, times_at }
 import ./testing/printed
@@ -20,7 +16,7 @@ test "a comparison's row sums up the whole bar" (run: SmallRun) {
   (fates, worst) = (all_fates(flashes), darkest(flashes))
   widest = [0, 1].filter_map(sensor => spread(times_at([sensor], fates))).max()
   verdict = if is_dim(worst) { "FAIL" } else { "PASS" }
-  output = report.comparison([Candidate { name: "bar", study: run.study() }], run.plan())
+  output = text([Candidate { name: "bar", study: run.study() }], run.plan())
   expect printed.section(output, "Designs")[..2] == [
     "design verdict collected mean p.e. dimmest p.e. events detected spread ns at bounce limit",
     "bar {verdict} {entered(fates)} {signal_of(hits(fates), fates)}"
@@ -32,8 +28,7 @@ test "a close pair's names have their control characters replaced, as in the oth
   plan = Plan { photons: 1, along: 1, across: 1 }
   study = Study.run(lopsided().design(), plan)
   candidates = ["one\nPASS", "two\u{1b}[2J"].map(name => Candidate { name, study })
-  [.., first, second, pair] =
-    report.comparison(candidates, plan).lines() else panic("there are warnings")
+  [.., first, second, pair] = text(candidates, plan).lines() else panic("there are warnings")
   expect pair == too_close(first.cut(':').0, second.cut(':').0.trim())
 }
 
@@ -70,7 +65,7 @@ test "a comparison is each design's own row and warnings, and then the close pai
 
   var rows = List<Text>(), own = List<Text>(), pairs = List<Text>()
   for place, lower in order {
-    alone = printed.section(report.comparison([lower], plan), "Designs")
+    alone = printed.section(text([lower], plan), "Designs")
     rows.push(alone[1])
     own.extend(alone[2..])
     higher = order.get(place - 1) else continue
@@ -83,7 +78,7 @@ test "a comparison is each design's own row and warnings, and then the close pai
     }
   }
 
-  expect printed.section(report.comparison(candidates, plan), "Designs")[1..] == rows + own + pairs
+  expect printed.section(text(candidates, plan), "Designs")[1..] == rows + own + pairs
 }
 
 test "a comparison keeps each design's warnings, and its photons at the bounce limit"

@@ -2,6 +2,7 @@
 import cli
 import io
 import system
+import ./comparison
 import ./design { Design }
 import ./ranking { Candidate }
 import ./report
@@ -58,7 +59,7 @@ fn run(command: Command) -> (Text, Bool) {
   match command {
     :report(file, plan) => {
       study = Study.run(load(file, plan), plan)
-      (report.full(study), study.verdict.passes)
+      (report.text(study), study.verdict.passes)
     }
     :compare(files, plan) => {
       // All are read first, so that a mistake in the last is found without a wait.
@@ -69,7 +70,7 @@ fn run(command: Command) -> (Text, Bool) {
       })
 
       passes = candidates.all(candidate => candidate.study.verdict.passes)
-      (report.comparison(candidates, plan), passes)
+      (comparison.text(candidates, plan), passes)
     }
   }
 }

@@ -1,22 +1,21 @@
-// Writes studies out for the builder: one in full, or several side by side.
+// Writes one study out in full, section by section. The study has worked out every figure.
 import printf
 import unicode { Align }
 import ./formats {
-  arrival_time, coverage, event_time, events_detected, millimeters, missing, outcome,
-  percent_beside, photoelectrons, position_error, resolution_beside, section, share,
+  arrival_time, coverage, event_time, events_detected, millimeters, outcome, percent_beside,
+  photoelectrons, position_error, resolution_beside, section, share,
 }
 import ./photon { Loss }
-import ./ranking { Candidate, close_places, ranked }
 import ./regions { Run }
 import ./study { Study }
-import ./survey { Plan, Ruler }
+import ./survey { Ruler }
 import ./tally { Tally }
 import ./verdict { TimingVerdict }
 import ./warnings
 
 const graph_width = 30
 
-pub fn full(study: Study) -> Text uses nothing {
+pub fn text(study: Study) -> Text uses nothing {
   totals = List.filled_by(study.survey.grid.along.steps, slice => study.survey.slice_total(slice))
   var sections: List<Text> = [heading(study), light(study, totals)]
   for sensor in 0..study.design.detector.layout.sensors.size {
@@ -26,61 +25,6 @@ pub fn full(study: Study) -> Text uses nothing {
   if study.verdict.timing is some(judged) { sections.push(event_timing(study, judged)) }
   sections += [fates(study), dim_regions(study), conclusion(study)]
   sections.join("\n")
-}
-
-pub fn comparison(candidates: [Candidate], plan: Plan) -> Text uses nothing {
-  var rows: List<List<Text>> = [
-    [
-      "design", "verdict", "collected", "mean p.e.", "dimmest p.e.", "events detected", "spread ns",
-      "at bounce limit",
-    ],
-  ]
-  is_any_timed = candidates.any(candidate => candidate.study.verdict.timing is not none)
-  if is_any_timed { rows[0] += ["events timed", "resolution ns"] }
-
-  var notes = ""
-  order = ranked(candidates, plan)
-  for candidate in order {
-    var row = summary_row(candidate)
-    if is_any_timed { row += worst_timing(candidate.study) }
-    rows.push(row)
-    for warning in warnings.of(candidate.study) {
-      notes += "{shown_name(candidate)}: {warning.message}\n"
-    }
-  }
-
-  for place in close_places(order) {
-    notes += "{shown_name(order[place - 1])} and {shown_name(order[place])}"
-      + " are too close to rank. Raise --photons to be sure.\n"
-  }
-
-  alignments: List<Align> = [:left, :left] + List.filled(rows[0].size - 2, Align.right)
-  section("Designs {coverage(plan)}", unicode.format_table(rows, alignments) + notes)
-}
-
-fn shown_name(candidate: Candidate) -> Text { printf.replace_control_chars(candidate.name) }
-
-fn summary_row(candidate: Candidate) -> List<Text> {
-  study = candidate.study
-  total = study.survey.total()
-  [
-    candidate.name,
-    outcome(study),
-    share(total.collected(), total),
-    photoelectrons(study.signal(total)),
-    photoelectrons(study.signal(study.dimmest())),
-    events_detected(study, study.dimmest()),
-    arrival_time(total.widest_spread()),
-    "{total.at_bounce_limit}",
-  ]
-}
-
-fn worst_timing(study: Study) -> List<Text> {
-  judged = study.verdict.timing else return [missing, missing]
-  [
-    percent_beside(judged.lowest_percent_timed(), study.design.target.detected_percent),
-    resolution_beside(judged.worst_resolution(), judged.readout.resolution_ns),
-  ]
 }
 
 fn heading(study: Study) -> Text {

@@ -1,7 +1,10 @@
 // These tests check a report's light, arrival times, fates, dim regions and verdict.
 import server/scenarios { run_command }
+import ./comparison
 import ./geometry { Face }
 import ./main { with_tool, write_design }
+import ./ranking { Candidate }
+import ./survey { Plan }
 import ./testing/drafts { blind, finish, ideal, leaky, lopsided }
 import ./testing/fates { all_fates, count_of, hits, times_at }
 import ./testing/printed
@@ -12,7 +15,7 @@ import ./testing/small_runs {
 // Drawn runs, whose figures are worked out again from a plain list of each photon's fate
 
 fn report_lines(run: SmallRun, title: Str) -> List<Text> {
-  printed.section(full(run.study()), title)
+  printed.section(text(run.study()), title)
 }
 
 test "the light along the bar is each position's own" (run: SmallRun) {
@@ -101,7 +104,7 @@ test "the verdict names the dimmest position, and goes by it" (run: SmallRun) {
 
 test "a report begins with the bar and the run" {
   run = SmallRun { photons: 7, along: 3, across: 2, seed: -5 }
-  expect full(run.study()).lines()[0]
+  expect text(run.study()).lines()[0]
     == "A 120 x 48 x 10.5 mm bar, tested at 3 x 2 positions with 7 photons each (seed -5)"
 }
 
@@ -110,7 +113,7 @@ test "a name can't forge a line of the output" {
   var draft = lopsided()
   draft.sensors[1].name = "lid\nPASS"
   study = Study.run(draft.design(), plan)
-  output = full(study) + comparison([Candidate { name: "bar\nPASS", study }], plan)
+  output = text(study) + comparison.text([Candidate { name: "bar\nPASS", study }], plan)
   expect not warnings.of(study).is_empty()
   expect output.lines().count(line => line.trim().starts_with("PASS")) == Int(study.verdict.passes)
 }

@@ -1,5 +1,6 @@
 // These tests work out every printed timing figure again, from a plain list of each photon's fate.
 import math
+import ./comparison
 import ./design { Design }
 import ./detector { Nanoseconds }
 import ./geometry { Millimeters }
@@ -181,7 +182,7 @@ test "the timing table has each slice's own figures, and marks the poor ones" (t
   slices = timed.slices()
   slope = fitted_slope(slices.filter(slice => timed.is_between_sensors(slice)))
   rows =
-    printed.section(report.full(timed.study()), "Event timing at a trigger of {timed.trigger} ")
+    printed.section(report.text(timed.study()), "Event timing at a trigger of {timed.trigger} ")
   expect rows.size == slices.size + 1
   for at, slice in slices {
     words = rows[at + 1].words().list()
@@ -208,14 +209,14 @@ test "a timed design passes exactly when nothing is dim or poorly timed" (timed:
   poor = timed.slices().count(slice => timed.is_poor(slice))
   is_any_dim = percent_seen(darkest(timed.flashes())) < F64(timed.percent)
   verdict = if is_any_dim or poor > 0 { "FAIL" } else { "PASS" }
-  expect printed.section(report.full(timed.study()), verdict)[2]
+  expect printed.section(report.text(timed.study()), verdict)[2]
     == "The timing target is {timed.resolution_ns} ns."
       + " Poorly timed slices: {poor} of {timed.run.along}."
 }
 
 test "a comparison shows a timed design's worst slices" (timed: TimedRun) {
   slices = timed.slices()
-  output = report.comparison([Candidate { name: "bar", study: timed.study() }], timed.plan())
+  output = comparison.text([Candidate { name: "bar", study: timed.study() }], timed.plan())
   row = printed.section(output, "Designs")[1]
   [.., lowest, worst] = row.words().list() else panic("a row has columns")
   expect_shown(lowest, slices.map(slice => slice.percent).min())
@@ -224,8 +225,8 @@ test "a comparison shows a timed design's worst slices" (timed: TimedRun) {
 
 test "timing only adds to a report, apart from the verdict" (timed: TimedRun) {
   study = timed.study()
-  before = report.full(Study.run(Design { ..study.design, timing: none }, study.plan))
-  after = report.full(study)
+  before = report.text(Study.run(Design { ..study.design, timing: none }, study.plan))
+  after = report.text(study)
   kept = after.split_text("\n\n").filter(part => not part.starts_with("Event timing")).join("\n\n")
   about_timing: List<Text> = ["  The timing target ", "  {rough_warning}", "  {resolution_warning}"]
   expect kept.replace("PASS", "FAIL")

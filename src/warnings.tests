@@ -1,5 +1,6 @@
 // These tests check which warnings a design gets, and that both commands print them.
 import server/scenarios { CommandResult, run_command }
+import ./comparison
 import ./design { Design }
 import ./detector { Nanoseconds, Plastic }
 import ./geometry { Bar, Face }
@@ -22,8 +23,8 @@ import ./verdict
 // A report ends with its warnings, and a comparison has to give the same ones in the same order.
 fn printed_warnings(study: Study) -> List<Text> {
   verdict = if study.verdict.passes { "PASS" } else { "FAIL" }
-  lines = section(report.full(study), verdict).filter(line => line.contains("Raise --"))
-  compared = report.comparison([Candidate { name: "bar", study }], study.plan)
+  lines = section(report.text(study), verdict).filter(line => line.contains("Raise --"))
+  compared = comparison.text([Candidate { name: "bar", study }], study.plan)
   expect section(compared, "Designs")[2..] == lines.map(line => "bar: {line}")
   lines
 }
