@@ -5,9 +5,9 @@ import ./formats {
   arrival_time, coverage, events_detected, missing, outcome, percent_beside, photoelectrons,
   resolution_beside, section, share,
 }
+import ./plan { Plan }
 import ./ranking { Candidate }
 import ./study { Study }
-import ./survey { Plan }
 import ./warnings
 
 pub fn text(candidates: [Candidate], plan: Plan) -> Text uses nothing {

@@ -1,7 +1,7 @@
 // How a report and a comparison write their numbers, and the few phrases that they share.
+import ./plan { Plan }
 import ./readout { Resolution }
 import ./study { Study }
-import ./survey { Plan }
 import ./tally { Tally }
 
 // What's shown for a figure that can't be worked out.

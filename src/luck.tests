@@ -1,13 +1,13 @@
 // These tests count how often luck misleads the builder, on designs whose true answers are known.
 import ./design { Design }
+import ./detection { Target }
 import ./detector { Nanoseconds, Plastic }
 import ./geometry { Bar }
+import ./plan { Plan }
 import ./ranking
 import ./study { Study }
-import ./survey { Plan }
 import ./testing/drafts { Draft, FinishDraft, SensorDraft, cube, target, whole_cube }
 import ./warnings
-import ./detection { Target }
 
 // The target that a bar only just meets, or only just misses. `share` is the true chance that a
 // photon from its dimmest position is detected.

@@ -4,10 +4,10 @@ import io
 import system
 import ./comparison
 import ./design { Design }
+import ./plan { Plan }
 import ./ranking { Candidate }
 import ./report
 import ./study { Study, least_photons }
-import ./survey { Plan }
 
 // Follows light through a wrapped scintillator bar, and says whether a design meets its target.
 type Command =

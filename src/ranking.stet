@@ -1,8 +1,8 @@
 // Puts designs that were run with the same plan in order, and finds the neighbors whose order luck
 // could have decided.
 import ./detection { Count }
+import ./plan { Plan }
 import ./study { Study }
-import ./survey { Plan }
 
 pub data Candidate { name: Text, study: Study }
 

@@ -5,10 +5,10 @@ import ./formats {
   arrival_time, coverage, event_time, events_detected, millimeters, outcome, percent_beside,
   photoelectrons, position_error, resolution_beside, section, share,
 }
+import ./grid { Ruler }
 import ./photon { Loss }
 import ./regions { Run }
 import ./study { Study }
-import ./survey { Ruler }
 import ./tally { Tally }
 import ./verdict { TimingVerdict }
 import ./warnings

@@ -3,8 +3,8 @@ import server/scenarios { run_command }
 import ./comparison
 import ./geometry { Face }
 import ./main { with_tool, write_design }
+import ./plan { Plan }
 import ./ranking { Candidate }
-import ./survey { Plan }
 import ./testing/drafts { blind, finish, ideal, leaky, lopsided }
 import ./testing/fates { all_fates, count_of, hits, times_at }
 import ./testing/printed

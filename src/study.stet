@@ -4,10 +4,11 @@ part proofs/study
 import ./design { Design }
 import ./detection { Target }
 import ./firing { Firing }
+import ./plan { PhotonCount, Plan }
 import ./readout { Readout }
 import ./regions { Region }
 import ./sample { detected_at }
-import ./survey { PhotonCount, Plan, Survey, TimedSurvey, fire_by_own_light }
+import ./survey { Survey, TimedSurvey, fire_by_own_light }
 import ./tally { Tally }
 import ./timing { EventTiming, percent_all_fire }
 import ./verdict { TimingVerdict, Verdict }

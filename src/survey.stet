@@ -1,65 +1,17 @@
 // Sets off flashes on a grid of positions that covers the bar, and tallies each one's photons.
 part proofs/survey
 
-import cli
 import parallel
 import random
 import ./detection { Target }
 import ./detector { Detector }
 import ./firing { Firing }
-import ./geometry { Bar, Extent, Millimeters }
-import ./photon { Loss, Tracer }
+import ./grid { Grid }
+import ./photon { Tracer }
+import ./plan { PhotonCount, Plan }
 import ./readout { Readout, Wiring }
 import ./sample { Sample, detected_at }
-import ./tally { Tally }
-
-// These limits let an Int number every photon of a survey.
-pub type PhotonCount = Int where 1 <= it <= 1_000_000_000
-pub type Divisions = Int where 1 <= it <= 1000
-pub type BounceLimit = Int where 1 <= it <= 1_000_000_000
-
-pub data Plan {
-  photons: PhotonCount = 20_000,       // photons to follow from each position
-  along: Divisions = 20,               // positions along the bar's length
-  across: Divisions = 3,               // positions across its width
-  bounce_limit: BounceLimit = 10_000,  // give up on a photon after this many bounces
-  seed: Int = 1,                       // the same seed gives the same report
-}
-
-pub Plan is cli.Cli
-
-pub fn Plan.positions(self) -> Size { @along * @across }
-
-// The number of events whose photons each position launches, which is README.md's k.
-pub fn Plan.events(self, target: Target) -> F64 { F64(@photons) / F64(target.photons_per_event) }
-
-// One side of the bar, cut into equal steps.
-pub data Ruler { extent: Extent, steps: Divisions }
-
-pub fn Ruler.edge(self, step: Int) -> F64 { F64(@extent) * F64(step) / F64(@steps) }
-
-pub fn Ruler.middle(self, step: Int) -> F64 { (@edge(step) + @edge(step + 1)) / 2.0 }
-
-// Includes both edges. This is exact, so that rounding can't move a middle that's right at one.
-pub fn Ruler.is_middle_within(self, step: Int, from: Millimeters, to: Millimeters) -> Bool {
-  halves = i128(2 * @steps)
-  halves * from.units <= i128(2 * step + 1) * @extent.units <= halves * to.units
-}
-
-// The bar is cut into slices along its length, and each slice into cells across its width. A cell
-// is tested at its middle. Cells are numbered slice by slice.
-pub data Grid { along: Ruler, across: Ruler }
-
-fn Grid.new(bar: Bar, plan: Plan) -> Grid {
-  Grid {
-    along: Ruler { extent: bar.length_mm, steps: plan.along },
-    across: Ruler { extent: bar.width_mm, steps: plan.across },
-  }
-}
-
-pub fn Grid.position(self, cell: Int) -> (F64, F64) {
-  (@along.middle(cell / @across.steps), @across.middle(cell % @across.steps))
-}
+import ./tally { Tally, combined, detections, is_total }
 
 pub type Survey {
   pub readonly grid: Grid,
@@ -221,30 +173,6 @@ fn run_batch(
   }
 
   sample
-}
-
-// Each photon of the parts is in the total once, and under the same fate.
-spec fn is_total(total: Tally, parts: [Tally]) -> Bool {
-  total.launched == parts.sum(part => part.launched)
-    and detections(total) == parts.sum(part => detections(part))
-    and total.at_bounce_limit == parts.sum(part => part.at_bounce_limit)
-    and every loss: Loss { total.lost(loss) == parts.sum(part => part.lost(loss)) }
-}
-
-spec fn detections(tally: Tally) -> Int { tally.by_sensor.sum(sensor => sensor.count) }
-
-fn combined(tallies: [Tally]) -> Tally {
-  require not tallies.is_empty()
-  claim is_total(result, tallies)
-
-  var total = Tally(tallies[0].by_sensor.size)
-  for done, tally in tallies {
-    invariant is_total(total, tallies[..done])
-
-    total.merge(tally)
-  }
-
-  total
 }
 
 pub fn Survey.total(self) -> Tally {

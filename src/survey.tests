@@ -1,6 +1,7 @@
 import ./detector { Finish, Plastic }
 import ./geometry { Bar, Face, Patch, Span }
 import ./layout { Layout, Sensor }
+import ./photon { Loss }
 import ./testing/fates { count_of, times_at, traced }
 import ./testing/sizes { Dozens, Few }
 
@@ -44,8 +45,6 @@ test "a survey matches a plain list of every photon's fate" (
 
   expect survey.total().launched == photons * along * across
 }
-
-expect Plan {} == Plan { photons: 20_000, along: 20, across: 3, bounce_limit: 10_000, seed: 1 }
 
 test "the seed decides the result" {
   plan = Plan { photons: 100, along: 2 }

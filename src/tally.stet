@@ -72,3 +72,27 @@ pub fn Tally.merge(edit self, other: Tally) {
   for at, count in other.losses { @losses[at] += count }
   @at_bounce_limit += other.at_bounce_limit
 }
+
+// Each photon of the parts is in the total once, and under the same fate.
+pub spec fn is_total(total: Tally, parts: [Tally]) -> Bool {
+  total.launched == parts.sum(part => part.launched)
+    and detections(total) == parts.sum(part => detections(part))
+    and total.at_bounce_limit == parts.sum(part => part.at_bounce_limit)
+    and every loss: Loss { total.lost(loss) == parts.sum(part => part.lost(loss)) }
+}
+
+pub spec fn detections(tally: Tally) -> Int { tally.by_sensor.sum(sensor => sensor.count) }
+
+pub fn combined(tallies: [Tally]) -> Tally {
+  require not tallies.is_empty()
+  claim is_total(result, tallies)
+
+  var total = Tally(tallies[0].by_sensor.size)
+  for done, tally in tallies {
+    invariant is_total(total, tallies[..done])
+
+    total.merge(tally)
+  }
+
+  total
+}

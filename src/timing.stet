@@ -3,8 +3,8 @@ import math
 import ./detection { Percent }
 import ./firing { Firing }
 import ./geometry { Millimeters }
+import ./grid { Ruler }
 import ./readout { Jitter, Resolution }
-import ./survey { Ruler }
 
 // A figure's mean and standard deviation, among the events that are timed.
 pub data Scatter { mean_ns: F64, deviation_ns: F64 }

@@ -4,10 +4,10 @@ import ./comparison
 import ./design { Design }
 import ./detector { Nanoseconds }
 import ./geometry { Millimeters }
+import ./plan { Plan }
 import ./ranking { Candidate }
 import ./report
 import ./study { Study }
-import ./survey { Plan }
 import ./testing/drafts { SensorDraft, edges_mm, lopsided }
 import ./testing/fates { Flash, times_at, traced }
 import ./testing/printed

@@ -1,7 +1,7 @@
 // Judges a design by the photons that were detected from each tested position, and by its timing.
 import ./detection { Target }
+import ./plan { PhotonCount }
 import ./readout { Readout }
-import ./survey { PhotonCount }
 import ./timing { EventTiming }
 
 pub type Verdict {

@@ -2,8 +2,8 @@
 // study, so a warning can't change its verdict or its figures.
 import ./detection { Target }
 import ./layout { Layout }
+import ./plan { Divisions, Plan }
 import ./study { Study }
-import ./survey { Divisions, Plan }
 
 pub table Warning    | message: Str {
   close_call         | "This is within sampling error of the target. Raise --photons to be sure."

@@ -2,7 +2,7 @@
 import random
 import /src/detector { Detector }
 import /src/photon { Fate, Tracer }
-import /src/survey { Plan }
+import /src/plan { Plan }
 
 pub data Flash { x: F64, y: F64, fates: List<Fate> }
 

@@ -1,8 +1,8 @@
 // Works out the lopsided design's figures again, from a plain list of each photon's fate.
 import math
 import /src/photon { Fate }
+import /src/plan { Plan }
 import /src/study { Study }
-import /src/survey { Plan }
 import /src/testing/drafts { lopsided }
 import /src/testing/fates { Flash, hits, traced }
 import /src/testing/sizes { Dozens, Few }
