@@ -8,8 +8,10 @@ import ./plan { PhotonCount, Plan }
 import ./readout { Readout }
 import ./regions { Region }
 import ./sample { detected_at }
-import ./survey { Survey, TimedSurvey, fire_by_own_light }
+import ./setup { Setup }
+import ./survey { Survey }
 import ./tally { Tally }
+import ./timed_survey { TimedSurvey, fire_by_own_light }
 import ./timing { EventTiming, percent_all_fire }
 import ./verdict { TimingVerdict, Verdict }
 
@@ -94,10 +96,11 @@ pub fn least_photons(design: Design) -> PhotonCount {
 pub fn Study.run(design: Design, plan: Plan) -> Study uses nothing {
   claim identical(result.design, design) and result.plan == plan
 
+  setup = Setup(design.detector, plan)
   (surveyed, timing_verdict): (Survey, TimingVerdict?) = match design.timing {
-    none => (survey.run(design.detector, plan), none)
+    none => (survey.run(setup), none)
     some(readout) => {
-      timed = survey.run_timed(design.detector, plan, design.target, readout)
+      timed = timed_survey.run(setup, design.target, readout)
       judged = judge_slices(timed, plan, readout, design.target)
       (take timed.light, judged)
     }
@@ -158,7 +161,7 @@ pub proof fn timing_changes_no_light(design: Design, plan: Plan) {
   }
 
   if design.timing is some(readout) {
-    survey.timing_changes_no_tally(design.detector, plan, design.target, readout)
+    timed_survey.timing_changes_no_tally(Setup(design.detector, plan), design.target, readout)
   }
 }
 

@@ -132,6 +132,18 @@ pub fn timed_bar() -> Draft {
   two_ended().timed(both_ends, trigger: 3, resolution_ns: 0.25, jitter_ns: 0.05)
 }
 
+// A short bar whose photons meet every fate, and whose sensors leave part of each end bare.
+pub fn lossy() -> Draft {
+  Draft {
+    bar: Bar { length_mm: 120, width_mm: 60, thickness_mm: 10 },
+    plastic: Plastic { absorption_length_mm: 500 },
+    finish: finish(:polished, :foil),
+    faces: Map.of_pairs([("back", finish(:polished, :bare))]),
+    sensors: end_sensors(efficiency: 0.7).map(sensor => SensorDraft { ..sensor, y_mm: [0, 40] }),
+    target: target(photons_per_event: 20, threshold: 1, percent: 50.0),
+  }
+}
+
 // Its sensors are unlike each other and off center, so that no two columns or tables agree. About a
 // quarter of its photons are detected, which is close to the target.
 pub fn lopsided() -> Draft {
