@@ -45,7 +45,7 @@ test "in steady light, the wait for the trigger has a gamma distribution" {
   expect time.variance.is_near(F64(trigger) + 0.25 / 12.0, 1e-7)
 }
 
-// Draws one event as README.md describes it, and returns when the end fires.
+// Draws one event as NOTES.md describes it, and returns when the end fires.
 fn drawn_event(arrivals: [F64], signal: F64, trigger: Count, edit rng: random.Rng) -> F64? {
   var photoelectrons = List<F64>(), used = optics.exponential(1.0, edit rng)
   while used < signal {

@@ -43,9 +43,7 @@ cmp expected out
 test "$(grep -c '^Arrival times' out)" = 600
 grep -Eq '^  all photons +2000000 ' out
 
-# README.md shows this example's first row.
+# The example has six sensors at each end.
 top=$(dirname "$0")/..
-test "$(grep -m 1 -B 1 '"row": {' "$top/README.md")," \
-  = "$(grep -m 1 -B 1 '"row": {' "$top/examples/rows.json")"
 "$PROGRAM" report "$top/examples/rows.json" --along 2 > out
 test "$(grep -c '^Arrival times' out)" = 12

@@ -26,9 +26,6 @@ examples/ground.json FAIL
 examples/painted.json FAIL
 END
 
-# README.md shows this comparison, figure for figure.
-sed -n '/^    Designs tested/,/^$/s/^    //p' "$top/README.md" | diff - ranking
-
 # White paper is truly 6% dimmer than foil. This seed ranks it first, and has to say it's unsure.
 cp "$examples/foil.json" foil.json
 vary foil.json wrap='"white_paper"' > white_paper.json

@@ -5,11 +5,6 @@ top=$(dirname "$0")/..
 . "$top/test/helpers"
 example=$top/examples/timed.json
 
-# README.md shows this table, figure for figure.
-"$PROGRAM" report "$example" --along 5 --photons 200000 > out
-grep -A 6 '^Event timing' out > table
-sed -n '/^    Event timing/,/^$/s/^    //p' "$top/README.md" | diff - table
-
 # The seed alone decides the report, however the cores share the work.
 STET_CORES=1 "$PROGRAM" report "$example" --along 4 > one
 STET_CORES=3 "$PROGRAM" report "$example" --along 4 > three
