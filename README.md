@@ -201,4 +201,4 @@ Everything else is only tested, including the figures that those rules start fro
 - On a few simple designs whose true answers are known, luck gives a wrong verdict with no warning on at most 1 seed in 20. For timing, that's with a resolution 2% from its target and up to four slices. On 20 slices, it can be nearly half of the seeds.
 - The examples on this page are run as they're shown, and a seed is tested to repeat its report on one core or several.
 
-To check all of this, run `stet prove --thorough` and then `stet test --thorough --scripts`. NOTES.md has the finer rules.
+To check all of this, run `stet prove --thorough` and then `stet test --thorough --scripts`. NOTES.md has the finer rules, and AGENTS.md says where each part of the code is.
