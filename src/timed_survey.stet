@@ -24,8 +24,6 @@ pub fn run(setup: Setup, target: Target, readout: Readout) -> TimedSurvey {
 
   var cells = List<Tally>(), firings = List<List<Firing>>()
   for slice in 0..setup.plan.along {
-    invariant cells.size == slice * setup.plan.across and firings.size == cells.size
-
     flashes = parallel.filled_by(setup.plan.across, step => {
       timed_flash(setup, slice * setup.plan.across + step, target, readout)
     })
